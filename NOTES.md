@@ -1,0 +1,20 @@
+# Notes
+
+## Open questions about the spec
+- **Is milk held while she's being dosed?** The spec only names the days after the last dose. We take
+  the safer reading: it's held from the first dose on, even if the withholding period is 0 days.
+- **Which lactation has a breeding on the day of a calving?** The one that ends. It can't have been
+  meant for the new one, and counting it there could keep a cow off the list of cows to breed.
+- **Where do pregnancy checks go?** The spec wants a list of cows due for one, but has no record of
+  them, so nobody would ever leave that list. A check's date and result go on its breeding's row.
+- **Where do births go?** A lactation can start at birth, so there's a fourth file, of cows.
+
+## Rules that must always hold
+1. A breeding from an earlier lactation never counts toward this one, and none from this one is lost.
+2. A treated cow is on hold from her first dose through the last day of withholding, and no longer,
+   whether or not she calves meanwhile.
+3. A query that mixes up dates, durations and counts is rejected before anything runs, and I'm shown
+   where. One that's accepted never meets a value of the wrong type.
+4. A record is never dropped in silence. If a file is missing or a row is wrong, I'm told where, and
+   get no lists at all.
+5. A day's lists count only what had happened by that day.
