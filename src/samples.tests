@@ -1,0 +1,9 @@
+// Builds records for tests.
+import ./days { Day }
+import ./treatments { Treatment }
+
+pub fn day(text: Str) -> Day { days.parse(text) else panic("a test has an invalid date") }
+
+pub fn treated(first_dose: Day, last_dose: Day, withholding: Size) -> Treatment {
+  Treatment { line: 2, drug: "penicillin", first_dose, last_dose, withholding }
+}
