@@ -1,4 +1,5 @@
 // Builds records for tests.
+import ./cows { Breeding }
 import ./days { Day }
 import ./treatments { Treatment }
 
@@ -7,3 +8,5 @@ pub fn day(text: Str) -> Day { days.parse(text) else panic("a test has an invali
 pub fn treated(first_dose: Day, last_dose: Day, withholding: Size) -> Treatment {
   Treatment { line: 2, drug: "penicillin", first_dose, last_dose, withholding }
 }
+
+pub fn bred(date: Day) -> Breeding { Breeding { line: 2, date } }

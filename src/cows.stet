@@ -1,0 +1,47 @@
+// All that the files say about one cow. Her records may be in any order.
+import ./days { Day }
+import ./treatments { Treatment }
+
+pub data Cow {
+  tag: Text,
+  born: Day,
+  left: Day? = none,  // Her last day in the herd, if she was sold or died.
+  calvings: List<Day> = [],
+  breedings: List<Breeding> = [],
+  treatments: List<Treatment> = [],
+}
+
+pub data Breeding {
+  line: Int,  // Its line in the file, which puts the breedings of one day in order.
+  date: Day,
+  sire: Text? = none,
+  pregnancy_check: PregnancyCheck? = none,
+}
+
+pub data PregnancyCheck { date: Day, finding: Finding }
+pub type Finding = pregnant | open
+
+// She still counts on the day she leaves, since she may be milked that morning.
+pub fn Cow.is_in_herd(self, today: Day) -> Bool {
+  @born <= today and (@left is not some(left) or today <= left)
+}
+
+// Returns the breeding's pregnancy check, if it had been made by this day.
+pub fn Breeding.check_by(self, today: Day) -> PregnancyCheck? {
+  made = try @pregnancy_check
+  if made.date <= today { made } else { none }
+}
+
+test "a cow is in the herd from her birth through the day she leaves" {
+  cow = Cow { tag: "1", born: 10, left: 20 }
+  expect cow.is_in_herd(each(10, 20))
+  expect not cow.is_in_herd(each(9, 21))
+  expect Cow { ..cow, left: none }.is_in_herd(5000)
+}
+
+test "a pregnancy check isn't known before its date" {
+  made = PregnancyCheck { date: 40, finding: :open }
+  breeding = Breeding { line: 2, date: 5, pregnancy_check: made }
+  expect breeding.check_by(39) is none
+  expect breeding.check_by(40) == made
+}
