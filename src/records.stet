@@ -1,0 +1,173 @@
+// Reads the four CSV files into cows. Each row is either kept or reported, since a list that's made
+// without one treatment looks just like a right one.
+import csv
+import unicode
+import ./cows { Breeding, Cow, Finding, PregnancyCheck }
+import ./days { Day, last_day }
+import ./treatments { Treatment }
+
+pub table File | columns: Str {
+  cows         | "cow,born,left"
+  calvings     | "cow,date"
+  breedings    | "cow,date,sire,checked,result"
+  treatments   | "cow,drug,first_dose,last_dose,withholding_days"
+}
+
+pub fn File.file_name(self) -> Text { "{@name}.csv" }
+
+// The text of each file.
+pub data Files { cows: Text, calvings: Text, breedings: Text, treatments: Text }
+
+pub data Problem { file: File, line: Int, message: Text }
+pub data Invalid { problems: List<Problem> }
+
+type BadRow { message: Text }
+
+// Returns the cows, or fails with every problem that it finds.
+pub fn parse(files: Files) -> List<Cow> {
+  var herd = Herd {}
+  var problems = each_row(:cows, files.cows, row => herd.add_cow(row))
+
+  // Otherwise every record of a cow whose row is wrong would be reported too.
+  if not problems.is_empty() { fail Invalid { problems } }
+
+  problems += each_row(:calvings, files.calvings, row => herd.add_calving(row))
+  problems += each_row(:breedings, files.breedings, row => herd.add_breeding(row))
+  problems += each_row(:treatments, files.treatments, row => herd.add_treatment(row))
+  if not problems.is_empty() { fail Invalid { problems } }
+
+  herd.by_tag.values()
+}
+
+fn each_row(file: File, text: Str, add: fn(csv.Reader) fails BadRow) -> List<Problem> {
+  var problems = List<Problem>()
+  {
+    var reader = csv.named_reader(text, ',')
+    reader.rename_columns(name => unicode.name_key(name))
+    if file.columns.split(',').first_where(column => not reader.names.has(column)) is some(column) {
+      message = "there's no `{column}` column. The first row needs {file.columns}"
+      return [Problem { file, line: 1, message }]
+    }
+
+    while reader.next() {
+      if reader.row.all(cell => cell.is_blank()) { continue }  // Spreadsheets save such rows.
+      add(reader) catch e {
+        problems.push(Problem { file, line: reader.line, message: e.message })
+      }
+    }
+  } catch e {
+    problems.push(Problem { file, line: e.line, message: "{e.kind.message()}" })
+  }
+
+  problems
+}
+
+type Herd { by_tag: Map<Text, Cow> = Map() }
+
+fn Herd.add_cow(edit self, row: csv.Reader) {
+  tag = required(row, "cow")
+  key = unicode.name_key(tag)
+  if @by_tag.has(key) { fail BadRow { message: "cow {tag} is listed twice" } }
+
+  born = date(row, "born")
+  left = optional_date(row, "left")
+  if left is some(day) and day < born { fail BadRow { message: "`left` is before `born`" } }
+
+  @by_tag[key] = Cow { tag, born, left }
+}
+
+fn Herd.add_calving(edit self, row: csv.Reader) {
+  edit cow = @cow_of(row)
+  day = date_in_life(row, "date", cow)
+  if day == cow.born {
+    fail BadRow { message: "`date` is the day that cow {cow.tag} was born" }
+  }
+
+  cow.calvings.push(day)
+}
+
+fn Herd.add_breeding(edit self, row: csv.Reader) {
+  edit cow = @cow_of(row)
+  day = date_in_life(row, "date", cow)
+  pregnancy_check = pregnancy_check_of(row, day)
+  cow.breedings.push(Breeding {
+    line: row.line,
+    date: day,
+    sire: cell(row, "sire"),
+    pregnancy_check,
+  })
+}
+
+fn pregnancy_check_of(row: csv.Reader, bred: Day) -> PregnancyCheck? {
+  if cell(row, "checked") is none and cell(row, "result") is none { return none }
+
+  checked = date(row, "checked")
+  if checked < bred { fail BadRow { message: "`checked` is before the breeding" } }
+
+  word = required(row, "result")
+  finding = Finding.from_name(word.lower_ascii())
+    else fail BadRow { message: "`result` is \"{word}\", but has to be pregnant or open" }
+  PregnancyCheck { date: checked, finding }
+}
+
+fn Herd.add_treatment(edit self, row: csv.Reader) {
+  edit cow = @cow_of(row)
+  drug = required(row, "drug")
+  first_dose = date_in_life(row, "first_dose", cow)
+  last_dose = date(row, "last_dose")
+  if last_dose < first_dose {
+    fail BadRow { message: "`last_dose` is before `first_dose`" }
+  }
+
+  digits = required(row, "withholding_days")
+  withholding = digits.parse_digits(10) else fail BadRow {
+    message: "`withholding_days` is \"{digits}\", but has to be a whole number of days, 0 or more",
+  }
+
+  if withholding >= last_day - last_dose {
+    fail BadRow { message: "the withholding period runs past the year 9999" }
+  }
+
+  cow.treatments.push(Treatment { line: row.line, drug, first_dose, last_dose, withholding })
+}
+
+fn Herd.cow_of(self, row: csv.Reader) -> edit Cow fails BadRow {
+  tag = required(row, "cow")
+  @by_tag.get(unicode.name_key(tag)) else fail BadRow { message: "cow {tag} isn't in cows.csv" }
+}
+
+// A record from outside a cow's time in the herd probably has another cow's tag, or a wrong year.
+fn date_in_life(row: csv.Reader, column: Str, cow: Cow) -> Day {
+  day = date(row, column)
+  if day < cow.born {
+    fail BadRow {
+      message: "`{column}` is before cow {cow.tag} was born, on {days.format(cow.born)}",
+    }
+  }
+
+  if cow.left is some(left) and day > left {
+    fail BadRow { message: "`{column}` is after cow {cow.tag} left, on {days.format(left)}" }
+  }
+
+  day
+}
+
+fn optional_date(row: csv.Reader, column: Str) -> Day? {
+  if cell(row, column) is none { none } else { date(row, column) }
+}
+
+fn date(row: csv.Reader, column: Str) -> Day {
+  text = required(row, column)
+  days.parse(text)
+    else fail BadRow { message: "`{column}` is \"{text}\", but has to be a date, as YYYY-MM-DD" }
+}
+
+fn required(row: csv.Reader, column: Str) -> Text {
+  cell(row, column) else fail BadRow { message: "`{column}` is blank" }
+}
+
+// Returns none for a blank cell.
+fn cell(row: csv.Reader, column: Str) -> Text? {
+  text = unicode.trim(row.get(column) else panic("the header has each of the file's columns"))
+  if text.is_empty() { none } else { text }
+}

@@ -1,0 +1,118 @@
+import ./samples { day }
+
+fn with_rows(
+  cows: Str = "7,2023-03-01,2027-06-01",
+  calvings: Str = "",
+  breedings: Str = "",
+  treatments: Str = "",
+) -> Files {
+  Files {
+    cows: "cow,born,left\n{cows}",
+    calvings: "cow,date\n{calvings}",
+    breedings: "cow,date,sire,checked,result\n{breedings}",
+    treatments: "cow,drug,first_dose,last_dose,withholding_days\n{treatments}",
+  }
+}
+
+fn problems_in(files: Files) -> Text {
+  _ = parse(files) catch e {
+    return e.problems.map(each => "{each.file.name}:{each.line}: {each.message}").join("\n")
+  }
+
+  ""
+}
+
+test "each file's rows go to their cow" {
+  files = with_rows(
+    cows: "7,2023-03-01,\nB2,2024-01-01,2026-01-01",
+    calvings: "7,2025-04-01",
+    breedings: "b2,2025-05-01,,,\n7,2025-06-01,Atlas,2025-07-05,Open",
+    treatments: "7,\"Pen, G\",2025-04-02,2025-04-04,5",
+  )
+  [first, second] = parse(files) else panic("there are two cows")
+  expect first.calvings == [day("2025-04-01")]
+  expect first.breedings == [
+    Breeding {
+      line: 3,
+      date: day("2025-06-01"),
+      sire: "Atlas",
+      pregnancy_check: PregnancyCheck { date: day("2025-07-05"), finding: :open },
+    },
+  ]
+  expect first.treatments == [
+    Treatment {
+      line: 2,
+      drug: "Pen, G",
+      first_dose: day("2025-04-02"),
+      last_dose: day("2025-04-04"),
+      withholding: 5,
+    },
+  ]
+  expect second == Cow {
+    tag: "B2",
+    born: day("2024-01-01"),
+    left: day("2026-01-01"),
+    breedings: [Breeding { line: 2, date: day("2025-05-01") }],
+  }
+}
+
+test "a file may be as a spreadsheet saves it" {
+  cows = "\u{feff}Born, Cow ,Pen,Left,,\r\n2023-03-01, 7 ,north,,,\r\n,,,,,\r\n"
+  expect parse(Files { ..with_rows(), cows }) == [Cow { tag: "7", born: day("2023-03-01") }]
+}
+
+test "a file without its columns is refused, even if it's empty" {
+  expect problems_in(Files { ..with_rows(), calvings: each("", "cow,day\n") })
+    .starts_with("calvings:1: there's no")
+}
+
+test "a wrong cow is refused" {
+  expect problems_in(
+    with_rows(
+      cows: "a,2023-01-01,\nA,2023-01-01,\n,2023-01-01,\nb,2023-01-02,2023-01-01\nc,1/2/23,"
+    )
+  ) == """
+    cows:3: cow A is listed twice
+    cows:4: `cow` is blank
+    cows:5: `left` is before `born`
+    cows:6: `born` is "1/2/23", but has to be a date, as YYYY-MM-DD
+    """
+}
+
+test "every wrong calving and breeding is reported" {
+  files = with_rows(
+    calvings: "8,2025-01-01\n7,2023-03-01\n7,2023-02-28\n7,2027-06-02",
+    breedings: "7,2025-01-02,,2025-01-01,open\n7,2025-01-02,,,open\n7,2025-01-02,,2025-03-01,yes",
+  )
+  expect problems_in(files) == """
+    calvings:2: cow 8 isn't in cows.csv
+    calvings:3: `date` is the day that cow 7 was born
+    calvings:4: `date` is before cow 7 was born, on 2023-03-01
+    calvings:5: `date` is after cow 7 left, on 2027-06-01
+    breedings:2: `checked` is before the breeding
+    breedings:3: `checked` is blank
+    breedings:4: `result` is "yes", but has to be pregnant or open
+    """
+}
+
+test "a treatment's withholding is never guessed" {
+  treatments = """
+    7,pen,2025-01-01,2025-01-01,
+    7,pen,2025-01-01,2025-01-01,-1
+    7,pen,2025-01-01,,4
+    7,pen,2025-01-02,2025-01-01,4
+    7,pen,2025-01-01,9999-12-30,1
+    """
+  expect problems_in(with_rows(treatments: treatments)) == """
+    treatments:2: `withholding_days` is blank
+    treatments:3: `withholding_days` is "-1", but has to be a whole number of days, 0 or more
+    treatments:4: `last_dose` is blank
+    treatments:5: `last_dose` is before `first_dose`
+    treatments:6: the withholding period runs past the year 9999
+    """
+}
+
+test "a row that's cut short is refused" {
+  expect problems_in(with_rows(treatments: each("7,pen,2025-01-01", "7,\"pen")))
+    .starts_with("treatments:2: ")
+}
