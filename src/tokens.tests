@@ -1,0 +1,35 @@
+import ./samples { day }
+
+// Returns the message, and the text that it points at.
+fn mistake_in(text: Str) -> Text {
+  _ = split(text) catch e { return "{text[e.span.start..e.span.end]}: {e.message}" }
+  ""
+}
+
+test "each kind of token is read, and comments are skipped" {
+  forms = split("\u{feff}a_1<=2027-01-06 # no\r\n- 3 \"é # x\"").map(token => token.form)
+  expect forms == [
+    :word("a_1"),
+    :symbol("<="),
+    :date(day("2027-01-06")),
+    :symbol("-"),
+    :number(3),
+    :text("é # x"),
+    :end,
+  ]
+}
+
+expect mistake_in("a 2027-1-6 b") == "2027-1-6: this isn't a date"
+expect mistake_in("2027-02-29") == "2027-02-29: this isn't a date"
+expect mistake_in("a \"b\nc\"") == "\"b: this quote isn't closed"
+expect mistake_in("a “b”") == "“: this character means nothing in a query"
+expect mistake_in("9223372036854775808") == "9223372036854775808: this number is too large"
+
+test "any text gives tokens, or a mistake that can be shown" (text: Text) {
+  tokens = split(text) catch e {
+    expect e.explain("q", text).contains("^")
+    return
+  }
+
+  expect tokens.last()?.form == :end
+}
