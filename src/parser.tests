@@ -1,0 +1,63 @@
+// Returns an expression with parentheses around each operation.
+fn grouped(text: Str) -> Text {
+  [:definition(definition)] = parse("let x = {text}") else panic("that's one definition")
+  written(definition.value)
+}
+
+fn written(expression: Expression) -> Text {
+  match expression.form {
+    :count(number) => "{number}"
+    :duration(number) => "{number}d"
+    :date(day) => "day {day}"
+    :text(text) => "'{text}'"
+    :name(name) => name.text()
+    :member(record, name) => "{written(record)}.{name.text()}"
+    :call(function, series) => "{function.name}[{written(series)}]"
+    :arithmetic(operator, left, right) => "({written(left)} {operator.symbol} {written(right)})"
+    :comparison(operator, left, right) => "({written(left)} {operator.symbol} {written(right)})"
+    :fallback(left, right) => "({written(left)} else {written(right)})"
+    :is_missing(value) => "({written(value)} is missing)"
+    :negation(value) => "(not {written(value)})"
+    :both(left, right) => "({written(left)} and {written(right)})"
+    :either(left, right) => "({written(left)} or {written(right)})"
+    :filter(left, right) => "({written(left)} where {written(right)})"
+  }
+}
+
+// Returns the message, and the text that it points at.
+fn mistake_in(text: Str) -> Text {
+  _ = parse(text) catch e { return "{text[e.span.start..e.span.end]}: {e.message}" }
+  ""
+}
+
+expect grouped("a - b - 2 * 3 weeks") == "((a - b) - (2 * 21d))"
+expect grouped("a - (b + 1 day)") == "(a - (b + 1d))"
+expect grouped("not a = 1 or b and c") == "((not (a = 1)) or (b and c))"
+expect grouped("a - b else c <= 1970-01-02") == "(((a - b) else c) <= day 1)"
+
+expect grouped("last(a.b where c or d).e is not missing")
+  == "(not (last[(a.b where (c or d))].e is missing))"
+
+test "a list has a title, and may have a condition, columns and an order" {
+  text = "list \"A\" list \"B\" where a show b.c  + # why\n 1, d as \"D\" sort by e descending, f"
+  [:query(bare), :query(full)] = parse(text) else panic("those are two lists")
+  expect bare.title == "A" and bare.condition is none and bare.columns.is_empty()
+  expect written(try full.condition) == "a"
+  expect full.columns.map(column => column.heading).join("|") == "b.c + 1|D"
+  expect full.order.map(key => key.is_descending) == [true, false]
+}
+
+expect mistake_in("list due") == "due: expected the list's title, in double quotes, but found `due`"
+expect mistake_in("list \"A\" show a where") == ": expected a value, but found the end of the file"
+
+expect mistake_in("list \"A\" sort by a show b")
+  == "show: expected `list` or `let`, but found `show`"
+
+expect mistake_in("let count = 1") == "count: expected a new name, but found `count`"
+expect mistake_in("let x = (1 let") == "let: expected `)`, but found `let`"
+expect mistake_in("let x = 1 < a < 3") == "<: comparisons can't be chained"
+expect mistake_in("let x = 15 months") == "months: a duration is in days or weeks"
+expect mistake_in("let x = a is 3") == "3: expected `missing`, but found `3`"
+expect mistake_in("let x = mean(a)") == "mean: this isn't a function"
+expect mistake_in("let x = 9223372036854775807 weeks").ends_with("this number is too large")
+expect mistake_in("let x = {each("(", "not ").repeat(5000)}").ends_with("nested too deeply")
