@@ -1,0 +1,172 @@
+// The values that expressions have, and the operations on them. The checker has ruled out operands
+// of the wrong kind.
+import unicode
+import ./cows { Breeding }
+import ./days { Day }
+import ./treatments { Treatment }
+import ./types { Arithmetic, Comparison, Function, Kind, Type, arithmetic_kind }
+
+pub type Value =
+  | missing  // Such as a heifer's calving date. A test or a series is never missing.
+  | truth(Bool)
+  | count(Int)
+  | duration(Int)
+  | date(Day)
+  | text(Text)
+  | lactation(Size)
+  | breeding(Breeding)
+  | treatment(Treatment)
+  | series(List<Value>)
+
+// An answer that's too large a number, or a date outside the years 0 to 9999.
+pub data OutOfRange {}
+
+// Returns none for a series or a missing value.
+pub fn Value.kind(self) -> Kind? {
+  match self {
+    :missing | :series(_) => none
+    :truth(_) => :truth
+    :count(_) => :count
+    :duration(_) => :duration
+    :date(_) => :date
+    :text(_) => :text
+    :lactation(_) => :lactation
+    :breeding(_) => :breeding
+    :treatment(_) => :treatment
+  }
+}
+
+pub fn Value.has_type(self, wanted: Type) -> Bool {
+  match wanted {
+    :one(kind) => @kind() == kind or (self is :missing and kind != :truth)
+    :many(kind) => self is :series(items) and items.all(item => item.kind() == kind)
+  }
+}
+
+// Returns the value of a field of a record that's missing.
+pub fn blank(wanted: Type) -> Value {
+  claim result.has_type(wanted)
+
+  match wanted {
+    :one(:truth) => :truth(false)
+    :one(_) => :missing
+    :many(_) => :series([])
+  }
+}
+
+// Returns the number inside a count, a duration or a date.
+pub fn Value.amount(self) -> Int? {
+  match self {
+    :count(amount) | :duration(amount) => amount
+    :date(day) => day
+    else => none
+  }
+}
+
+pub fn calculate(operator: Arithmetic, left: Value, right: Value) -> Value {
+  claim if left is :missing or right is :missing { succeeds and result is :missing }
+
+  // An answer has the kind that the checker expected, and is exact.
+  claim if succeeds and left.kind() is some(a) and right.kind() is some(b) {
+    result.kind() == arithmetic_kind(operator, a, b)
+  }
+
+  claim if succeeds and left.amount() is some(a) and right.amount() is some(b) {
+    result.amount() is some(answer)
+      and answer == match operator {
+        :add => a + b
+        :subtract => a - b
+        :multiply => a * b
+      }
+  }
+
+  if left is :missing or right is :missing { return :missing }
+
+  (some(a), some(b)) = (left.amount(), right.amount()) else ill_typed()
+  exact = match operator {
+    :add => a.checked_add(b)
+    :subtract => a.checked_sub(b)
+    :multiply => a.checked_mul(b)
+  }
+
+  answer = exact else fail OutOfRange {}
+
+  match arithmetic_kind(operator, left.kind() else ill_typed(), right.kind() else ill_typed()) {
+    some(:count) => :count(answer)
+    some(:duration) => :duration(answer)
+    some(:date) => :date(Day.of(answer) else fail OutOfRange {})
+    else => ill_typed()
+  }
+}
+
+// No comparison holds of a missing value, not even `!=`.
+pub fn compare(operator: Comparison, left: Value, right: Value) -> Bool {
+  if left is :missing or right is :missing { return false }
+
+  if (left.amount(), right.amount()) is (some(a), some(b)) {
+    return match operator {
+      :equal => a == b
+      :unequal => a != b
+      :less => a < b
+      :at_most => a <= b
+      :greater => a > b
+      :at_least => a >= b
+    }
+  }
+
+  is_same = match (left, right) {
+    (:truth(a), :truth(b)) => a == b
+    (:text(a), :text(b)) => unicode.name_key(a) == unicode.name_key(b)
+    else => ill_typed()
+  }
+
+  is_same == (operator is :equal)
+}
+
+// `kind` is the kind of the items, which an empty series doesn't show.
+pub fn summarize(function: Function, items: [Value], kind: Kind) -> Value {
+  match function {
+    :count => :count(items.size)
+    :any => :truth(not items.is_empty())
+    :first => items.first() else :missing
+    :last => items.last() else :missing
+    :min => items.min_by(item => item.amount() else ill_typed()) else :missing
+    :max => items.max_by(item => item.amount() else ill_typed()) else :missing
+    :sum => {
+      var total: Value = if kind is :count { :count(0) } else { :duration(0) }
+      for item in items { total = calculate(:add, total, item) }
+      total
+    }
+  }
+}
+
+// Joins one field's values from several records into a series. Missing values are left out. Records
+// are put in order and appear once, though a treatment may have come from two lactations.
+pub fn gather(parts: [Value]) -> Value {
+  var items = List<Value>()
+  for part in parts {
+    match part {
+      :missing => {}
+      :series(inner) => items.extend(inner)
+      else => items.push(part)
+    }
+  }
+
+  if items.first()?.kind()?.is_record() == true {
+    items.sort_by(record => place_in_time(record))
+    items.dedup()
+  }
+
+  :series(items)
+}
+
+fn place_in_time(record: Value) -> (Int, Int) {
+  match record {
+    :lactation(number) => (number, 0)
+    :breeding(breeding) => (breeding.date, breeding.line)
+    :treatment(treatment) => (treatment.first_dose, treatment.line)
+    else => ill_typed()
+  }
+}
+
+pub fn ill_typed() -> never { panic("the checker accepted a query that mixes up types") }
