@@ -1,0 +1,101 @@
+// One cow as she stood on one day, and the value of each built-in name for her.
+import ./cows { Breeding, Cow, Finding }
+import ./days { Day }
+import ./fields { Field }
+import ./lactations { Lactation }
+import ./treatments { Treatment, spoils_milk }
+import ./values { Value }
+
+pub type History {
+  pub readonly cow: Cow,
+  pub readonly today: Day,
+  pub readonly lactations: List<Lactation>,
+}
+  claim @lactations == lactations.of(@cow, @today)
+
+pub fn History.new(take cow: Cow, today: Day) -> History {
+  claim result.cow == old cow and result.today == today
+
+  History { lactations: lactations.of(cow, today), cow, today }
+}
+
+// The records that fields are read from. A `where` or a dot puts another in place of one of them.
+pub data Focus { lactation: Size, breeding: Breeding? = none, treatment: Treatment? = none }
+
+// Returns the focus that a list starts with, which is on the current lactation.
+pub fn History.focus(self) -> Focus { Focus { lactation: @lactations.size - 1 } }
+
+pub fn Focus.on(self, record: Value) -> Focus {
+  match record {
+    :lactation(number) => Focus { ..self, lactation: number }
+    :breeding(breeding) => Focus { ..self, breeding }
+    :treatment(treatment) => Focus { ..self, treatment }
+    else => values.ill_typed()
+  }
+}
+
+pub fn History.value_of(self, field: Field, focus: Focus) -> Value {
+  // Each name has the type that the checker takes it to have.
+  claim result.has_type(field.type_of)
+
+  // Whichever lactation is in focus, `on_hold` goes by every treatment of her life.
+  claim if field is :on_hold {
+    result is :truth(is_held)
+      and is_held == any each in @cow.treatments { spoils_milk(each, @today) }
+  }
+
+  // Unless a query asks for another lactation, `breedings` has none from before she last calved.
+  claim if field is :breedings and focus == @focus() {
+    result is :series(items) and every item in items {
+      item is :breeding(breeding)
+        and every calving in @cow.calvings { calving > @today or calving < breeding.date }
+    }
+  }
+
+  lactation = @lactations[focus.lactation]
+  started = lactation.calved else @cow.born
+  match field {
+    :today => :date(@today)
+    :cow => :text(@cow.tag)
+    :born => :date(@cow.born)
+    :age => :duration(@today - @cow.born)
+    :on_hold => :truth(treatments.is_on_hold(@cow.treatments, @today))
+    :holds =>
+      treatment_series(treatments.holds(@lactations[@lactations.size - 1].treatments, @today))
+    :milk_clear_on => date_or_missing(treatments.milk_clear_on(@cow.treatments, @today))
+    :lactations => :series(List.filled_by(@lactations.size, number => Value.lactation(number)))
+    :current => :lactation(@lactations.size - 1)
+
+    :lactation => :count(focus.lactation)
+    :started => :date(started)
+    :calved => date_or_missing(lactation.calved)
+    :ended => date_or_missing(lactation.ended)
+    :length => :duration((lactation.ended else @today) - started)
+    :breedings => :series(lactation.breedings.map(breeding => Value.breeding(breeding)))
+    :treatments => treatment_series(lactation.treatments)
+    :previous => if focus.lactation == 0 { :missing } else { :lactation(focus.lactation - 1) }
+
+    :date => :date(focus.the_breeding().date)
+    :sire => if focus.the_breeding().sire is some(sire) { :text(sire) } else { :missing }
+    :checked => date_or_missing(focus.the_breeding().check_by(@today)?.date)
+    :found_pregnant => :truth(focus.the_breeding().check_by(@today)?.finding == Finding.pregnant)
+    :found_open => :truth(focus.the_breeding().check_by(@today)?.finding == Finding.open)
+
+    :drug => :text(focus.the_treatment().drug)
+    :first_dose => :date(focus.the_treatment().first_dose)
+    :last_dose => :date(focus.the_treatment().last_dose)
+    :withholding => :duration(focus.the_treatment().withholding)
+    :clear_on => :date(focus.the_treatment().clear_on())
+  }
+}
+
+fn Focus.the_breeding(self) -> read Breeding { @breeding else values.ill_typed() }
+fn Focus.the_treatment(self) -> read Treatment { @treatment else values.ill_typed() }
+
+fn date_or_missing(day: Day?) -> Value {
+  if day is some(known) { :date(known) } else { :missing }
+}
+
+fn treatment_series(given: [Treatment]) -> Value {
+  :series(given.map(treatment => Value.treatment(treatment)))
+}

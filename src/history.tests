@@ -1,0 +1,35 @@
+import ./cows { PregnancyCheck }
+import ./samples { bred, treated }
+
+const cow = Cow { tag: "7", born: 10, calvings: [700, 1100] }
+
+test "a lactation's fields come from the one in focus" {
+  history = History.new(cow, 1130)
+  asked: List<Field> = [:lactation, :started, :calved, :ended, :length, :previous]
+  expect asked.map(field => history.value_of(field, history.focus()))
+    == [:count(2), :date(1100), :date(1100), :missing, :duration(30), :lactation(1)]
+  expect asked.map(field => history.value_of(field, Focus { lactation: 0 }))
+    == [:count(0), :date(10), :missing, :date(700), :duration(690), :missing]
+}
+
+test "a hold outlasts a calving, and a breeding doesn't" {
+  dry_off = treated(1060, 1060, 49)
+  history = History.new(Cow { ..cow, breedings: [bred(820)], treatments: [dry_off] }, 1109)
+  asked: List<Field> = [:on_hold, :holds, :milk_clear_on, :breedings]
+  expect asked.map(field => history.value_of(field, history.focus()))
+    == [:truth(true), :series([:treatment(dry_off)]), :date(1110), :series([])]
+}
+
+test "a finding shows from the day of the check" {
+  breeding = Breeding {
+    ..bred(820),
+    pregnancy_check: PregnancyCheck { date: 855, finding: :pregnant },
+  }
+
+  focus = Focus { lactation: 1, breeding }
+  asked: List<Field> = [:checked, :found_pregnant, :found_open]
+  expect asked.map(field => History.new(cow, 854).value_of(field, focus))
+    == [:missing, :truth(false), :truth(false)]
+  expect asked.map(field => History.new(cow, 855).value_of(field, focus))
+    == [:date(855), :truth(true), :truth(false)]
+}
