@@ -46,7 +46,7 @@ pub fn History.value_of(self, field: Field, focus: Focus) -> Value {
 
   // Unless a query asks for another lactation, `breedings` has none from before she last calved.
   claim if field is :breedings and focus == @focus() {
-    result is :series(items) and every item in items {
+    result is :series(_, items) and every item in items {
       item is :breeding(breeding)
         and every calving in @cow.calvings { calving > @today or calving < breeding.date }
     }
@@ -63,7 +63,8 @@ pub fn History.value_of(self, field: Field, focus: Focus) -> Value {
     :holds =>
       treatment_series(treatments.holds(@lactations[@lactations.size - 1].treatments, @today))
     :milk_clear_on => date_or_missing(treatments.milk_clear_on(@cow.treatments, @today))
-    :lactations => :series(List.filled_by(@lactations.size, number => Value.lactation(number)))
+    :lactations =>
+      :series(:lactation, List.filled_by(@lactations.size, number => Value.lactation(number)))
     :current => :lactation(@lactations.size - 1)
 
     :lactation => :count(focus.lactation)
@@ -71,7 +72,7 @@ pub fn History.value_of(self, field: Field, focus: Focus) -> Value {
     :calved => date_or_missing(lactation.calved)
     :ended => date_or_missing(lactation.ended)
     :length => :duration((lactation.ended else @today) - started)
-    :breedings => :series(lactation.breedings.map(breeding => Value.breeding(breeding)))
+    :breedings => :series(:breeding, lactation.breedings.map(breeding => Value.breeding(breeding)))
     :treatments => treatment_series(lactation.treatments)
     :previous => if focus.lactation == 0 { :missing } else { :lactation(focus.lactation - 1) }
 
@@ -97,5 +98,5 @@ fn date_or_missing(day: Day?) -> Value {
 }
 
 fn treatment_series(given: [Treatment]) -> Value {
-  :series(given.map(treatment => Value.treatment(treatment)))
+  :series(:treatment, given.map(treatment => Value.treatment(treatment)))
 }

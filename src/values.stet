@@ -16,7 +16,7 @@ pub type Value =
   | lactation(Size)
   | breeding(Breeding)
   | treatment(Treatment)
-  | series(List<Value>)
+  | series(Kind, List<Value>)  // With its kind, an empty series can sum to 0 or to 0 days.
 
 // An answer that's too large a number, or a date outside the years 0 to 9999.
 pub data OutOfRange {}
@@ -24,7 +24,7 @@ pub data OutOfRange {}
 // Returns none for a series or a missing value.
 pub fn Value.kind(self) -> Kind? {
   match self {
-    :missing | :series(_) => none
+    :missing | :series(_, _) => none
     :truth(_) => :truth
     :count(_) => :count
     :duration(_) => :duration
@@ -39,7 +39,8 @@ pub fn Value.kind(self) -> Kind? {
 pub fn Value.has_type(self, wanted: Type) -> Bool {
   match wanted {
     :one(kind) => @kind() == kind or (self is :missing and kind != :truth)
-    :many(kind) => self is :series(items) and items.all(item => item.kind() == kind)
+    :many(kind) =>
+      self is :series(found, items) and found == kind and items.all(item => item.kind() == kind)
   }
 }
 
@@ -50,7 +51,7 @@ pub fn blank(wanted: Type) -> Value {
   match wanted {
     :one(:truth) => :truth(false)
     :one(_) => :missing
-    :many(_) => :series([])
+    :many(kind) => :series(kind, [])
   }
 }
 
@@ -123,8 +124,8 @@ pub fn compare(operator: Comparison, left: Value, right: Value) -> Bool {
   is_same == (operator is :equal)
 }
 
-// `kind` is the kind of the items, which an empty series doesn't show.
-pub fn summarize(function: Function, items: [Value], kind: Kind) -> Value {
+pub fn summarize(function: Function, series: Value) -> Value {
+  :series(kind, items) = series else ill_typed()
   match function {
     :count => :count(items.size)
     :any => :truth(not items.is_empty())
@@ -142,22 +143,22 @@ pub fn summarize(function: Function, items: [Value], kind: Kind) -> Value {
 
 // Joins one field's values from several records into a series. Missing values are left out. Records
 // are put in order and appear once, though a treatment may have come from two lactations.
-pub fn gather(parts: [Value]) -> Value {
+pub fn gather(kind: Kind, parts: [Value]) -> Value {
   var items = List<Value>()
   for part in parts {
     match part {
       :missing => {}
-      :series(inner) => items.extend(inner)
+      :series(_, inner) => items.extend(inner)
       else => items.push(part)
     }
   }
 
-  if items.first()?.kind()?.is_record() == true {
+  if kind.is_record() {
     items.sort_by(record => place_in_time(record))
     items.dedup()
   }
 
-  :series(items)
+  :series(kind, items)
 }
 
 fn place_in_time(record: Value) -> (Int, Int) {

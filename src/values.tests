@@ -24,7 +24,7 @@ expect compare(:unequal, :truth(true), :truth(false))
 
 test "each function, of a series and of an empty one" {
   items: List<Value> = [:duration(3), :duration(9), :duration(1), :duration(4)]
-  expect Function.all.map(function => summarize(function, items, :duration)) == [
+  expect Function.all.map(function => summarize(function, :series(:duration, items))) == [
     :count(4),
     :truth(true),
     :duration(3),
@@ -33,14 +33,15 @@ test "each function, of a series and of an empty one" {
     :duration(9),
     :duration(17),
   ]
-  expect Function.all.map(function => summarize(function, [], :duration))
+  expect Function.all.map(function => summarize(function, :series(:duration, [])))
     == [:count(0), :truth(false), :missing, :missing, :missing, :missing, :duration(0)]
 }
 
 test "gathering keeps repeated values, but not a repeated record" {
-  expect gather([:count(2), :missing, :count(2)]) == :series([:count(2), :count(2)])
+  expect gather(:count, [:count(2), :missing, :count(2)]) == :series(:count, [:count(2), :count(2)])
 
   early = Value.treatment(treated(1, 1, 50))
   late = Value.treatment(treated(9, 9, 50))
-  expect gather([:series([early, late]), :series([early, late])]) == :series([early, late])
+  both = Value.series(:treatment, [early, late])
+  expect gather(:treatment, [both, both]) == both
 }

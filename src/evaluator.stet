@@ -1,0 +1,115 @@
+// Works out a checked program's expressions for one cow.
+import ./checker { Defined, Program }
+import ./history { Focus, History }
+import ./source { Mistake }
+import ./syntax { Expression, Name }
+import ./types { Type }
+import ./values { OutOfRange, Value, ill_typed }
+
+pub type Evaluator {
+  program: read Program,
+  history: History,
+
+  // Each definition's value in each lactation that it has been asked for.
+  known: Map<(Text, Size), Value> = Map(),
+}
+
+pub fn Evaluator.new(program: Program, take history: History) -> Evaluator {
+  Evaluator { program, history }
+}
+
+// The expression has to be one of the program's. This only fails if a value is out of range, or a
+// chain of definitions is thousands long.
+pub fn Evaluator.evaluate(edit self, expression: Expression) -> Value {
+  @value_of(expression, @history.focus()) catch TooDeep(_) {
+    fail Mistake { span: expression.span, message: "this goes through too many definitions" }
+  }
+}
+
+fn Evaluator.value_of(edit self, expression: Expression, focus: Focus) -> Value
+    fails Mistake | TooDeep {
+  max_depth 2000
+
+  match expression.form {
+    :count(number) => :count(number)
+    :duration(number) => :duration(number)
+    :date(day) => :date(day)
+    :text(text) => :text(text)
+    :name(name) => @value_of_name(name, focus)
+    :member(record, name) => @member(@value_of(record, focus), name, focus)
+    :call(function, series) => values.summarize(
+      function,
+      @value_of(series, focus),
+    ) catch OutOfRange(_) {
+      fail @out_of_range(expression)
+    }
+    :arithmetic(operator, left, right) => {
+      values.calculate(
+        operator,
+        @value_of(left, focus),
+        @value_of(right, focus),
+      ) catch OutOfRange(_) {
+        fail @out_of_range(expression)
+      }
+    }
+    :comparison(operator, left, right) =>
+      :truth(values.compare(operator, @value_of(left, focus), @value_of(right, focus)))
+    :fallback(value, other) => {
+      found = @value_of(value, focus)
+      if found is :missing { @value_of(other, focus) } else { found }
+    }
+    :is_missing(value) => :truth(@value_of(value, focus) is :missing)
+    :negation(value) => :truth(not @is_true(value, focus))
+    :both(left, right) => :truth(@is_true(left, focus) and @is_true(right, focus))
+    :either(left, right) => :truth(@is_true(left, focus) or @is_true(right, focus))
+    :filter(series, condition) => {
+      :series(kind, records) = @value_of(series, focus) else ill_typed()
+      :series(kind, records.filter(record => @is_true(condition, focus.on(record))))
+    }
+  }
+}
+
+fn Evaluator.is_true(edit self, condition: Expression, focus: Focus) -> Bool {
+  :truth(is_true) = @value_of(condition, focus) else ill_typed()
+  is_true
+}
+
+fn Evaluator.member(edit self, owner: Value, name: Name, focus: Focus) -> Value {
+  match owner {
+    :missing => values.blank(@type_of(name))
+    :series(_, records) => {
+      parts = records.map(record => @value_of_name(name, focus.on(record)))
+      values.gather(@type_of(name).kind(), parts)
+    }
+    else => @value_of_name(name, focus.on(owner))
+  }
+}
+
+fn Evaluator.value_of_name(edit self, name: Name, focus: Focus) -> Value {
+  if name.meaning is :field(field) { return @history.value_of(field, focus) }
+
+  key: (Text, Size) = (name.text(), focus.lactation)
+  if @known.get(key) is some(value) { return value }
+
+  value = @value_of(definition(@program, name).value, Focus { lactation: focus.lactation })
+  @known[key] = value
+  value
+}
+
+fn Evaluator.type_of(self, name: Name) -> Type {
+  if name.meaning is :field(field) { field.type_of } else { definition(@program, name).type_of }
+}
+
+fn definition(program: Program, name: Name) -> read Defined {
+  from program
+
+  program.definitions.get(name.text()) else panic("the checker refuses an unknown name")
+}
+
+fn Evaluator.out_of_range(self, expression: Expression) -> Mistake {
+  Mistake {
+    span: expression.span,
+    message: "for cow {@history.cow.tag}, this is out of range",
+    hint: "A date has to be in the years 0 to 9999, and a number has to fit in 64 bits.",
+  }
+}
