@@ -1,0 +1,8 @@
+cow,date,sire,checked,result
+101,2026-04-03,Atlas,2026-05-08,pregnant
+102,2025-11-29,Atlas,2026-01-05,pregnant
+102,2026-11-08,Bolt,,
+102,2026-11-29,Bolt,,
+103,2025-12-10,Bolt,2026-01-14,open
+103,2026-01-21,Atlas,,
+105,2026-04-12,Cedar,2026-05-20,pregnant

@@ -1,0 +1,5 @@
+cow,drug,first_dose,last_dose,withholding_days
+98,penicillin,2026-12-20,2026-12-24,20
+101,dry cow tube,2026-11-25,2026-11-25,49
+102,penicillin,2026-12-30,2027-01-01,4
+104,mastitis tube,2027-01-04,2027-01-06,3
