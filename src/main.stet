@@ -66,6 +66,10 @@ fn run(text: Str, folder: cli.File, options: RunOptions) -> Text {
   queries = chosen_queries(program, options.list)
   today = if options.on is some(date) { date.day_number() } else { local_today() }
   herd = read_herd(folder)
+  for warning in records.future_warnings(herd, today) {
+    io.print_error("herd: warning: {printf.replace_control_chars(warning)}")
+  }
+
   report.lists(program, queries, herd, today)
 }
 

@@ -98,6 +98,20 @@ test "a wrong row or a missing file gives no lists" with scenarios {
   })
 }
 
+test "a treatment with a mistyped year is warned of" with scenarios {
+  with_example(() => {
+    write_file("farm/treatments.csv", concat([
+      treatments_file,
+      "103,pen,2072-01-05,2072-01-05,4\n",
+    ]))
+    result = run_command("run q farm --on 2027-01-06")
+    expect result.exit_code == 0 and result.stdout.contains("Dump milk: 2 cows")
+    expect result.stderr
+      == "herd: warning: treatments.csv has 1 event after 2027-01-06, which the "
+        + "lists leave out. The latest is cow 103's, on 2072-01-05\n"
+  })
+}
+
 test "a value that's out of range gives no lists" with scenarios {
   with_example(() => {
     write_file("q", "list \"Good\" list \"Bad\" show born + 999999 weeks")

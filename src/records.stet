@@ -39,6 +39,36 @@ pub fn parse(files: Files) -> List<Cow> {
   herd.by_tag.values()
 }
 
+// Returns a warning for each file with events that are yet to come, which no list counts. That's
+// normal when looking back, but a mistyped year would otherwise hide a treatment without a word.
+pub fn future_warnings(herd: [Cow], today: Day) -> List<Text> {
+  var warnings = List<Text>()
+  for file in File.all {
+    future = herd.flat_map(cow => {
+      event_days(cow, file).filter(day => day > today).map(day => (day, cow.tag[..]))
+    })
+
+    (day, tag) = future.max_by(event => event.0) else continue
+    events = future.size.with_noun("event", "events")
+    warnings.push(
+      "{file.file_name()} has {events} after {days.format(today)}, which the lists leave out. "
+        + "The latest is cow {tag}'s, on {days.format(day)}"
+    )
+  }
+
+  warnings
+}
+
+fn event_days(cow: Cow, file: File) -> List<Day> {
+  match file {
+    :cows => [cow.born]
+    :calvings => cow.calvings
+    :breedings => cow.breedings.map(breeding => breeding.date)
+      + cow.breedings.filter_map(breeding => breeding.pregnancy_check?.date)
+    :treatments => cow.treatments.map(treatment => treatment.first_dose)
+  }
+}
+
 fn each_row(file: File, text: Str, add: fn(csv.Reader) fails BadRow) -> List<Problem> {
   var problems = List<Problem>()
   {

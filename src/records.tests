@@ -116,3 +116,17 @@ test "a row that's cut short is refused" {
   expect problems_in(with_rows(treatments: each("7,pen,2025-01-01", "7,\"pen")))
     .starts_with("treatments:2: ")
 }
+
+test "each kind of event is warned of until its day comes" {
+  herd = parse(
+    with_rows(
+      calvings: "7,2025-01-01",
+      breedings: "7,2025-03-01,,2025-04-10,open",
+      treatments: "7,pen,2025-02-01,2025-12-01,4",
+    )
+  )
+  counts = ["2023-02-28", "2023-03-01", "2025-01-01", "2025-02-01", "2025-04-09", "2025-04-10"].map(
+    today => future_warnings(herd, day(today)).size
+  )
+  expect counts == [4, 3, 2, 1, 1, 0]
+}
