@@ -1,0 +1,33 @@
+#!/bin/sh
+# Runs the example's lists over 50,000 cows with five calvings each, which is 1,050,000 rows.
+set -eu
+
+mkdir farm
+awk 'BEGIN {
+  cows = "farm/cows.csv"; calvings = "farm/calvings.csv"
+  breedings = "farm/breedings.csv"; treatments = "farm/treatments.csv"
+  print "cow,born,left" > cows
+  print "cow,date" > calvings
+  print "cow,date,sire,checked,result" > breedings
+  print "cow,drug,first_dose,last_dose,withholding_days" > treatments
+  for (cow = 1; cow <= 50000; cow++) {
+    print cow ",2021-01-01," > cows
+    for (year = 2022; year <= 2026; year++) {
+      print cow "," year "-03-01,Atlas,," > breedings
+      print cow "," year "-03-22,Bolt,," > breedings
+      # The longer period ends on January 6 of the next year, and the shorter a day before.
+      print cow ",dry cow tube," year "-11-01," year "-11-01," (cow % 10 ? 65 : 66) > treatments
+      print cow "," year "-12-28" > calvings
+    }
+  }
+}'
+
+"$PROGRAM" run "$(dirname "$0")/../example/morning.herd" farm --on 2027-01-06 > out
+grep ': ' out > totals
+diff - totals <<END
+Dump milk: 5,000 cows
+Back in the tank today: 45,000 cows
+Pregnancy check: 0 cows
+Ready to breed: 0 cows
+Due to calve within 3 weeks: 0 cows
+END
