@@ -7,12 +7,18 @@ import ./tokens { Token }
 import ./types { Arithmetic, Comparison, Function }
 
 const keywords: List<Text> = [
-  "let", "list", "where", "show", "as", "sort", "by", "descending", "and", "or", "not", "else",
-  "is", "missing", "day", "days", "week", "weeks",
+  "let", "list", "where", "show", "as", "sort", "by", "ascending", "descending", "and", "or", "not",
+  "else", "is", "missing", "day", "days", "week", "weeks",
 ]
 
 pub fn parse(text: Str) -> List<Statement> {
   var parser = Parser { text, tokens: tokens.split(text) }, statements = List<Statement>()
+  for token in parser.tokens {
+    if token.form is :word(word) and keywords.has(word.lower_ascii()) and not keywords.has(word) {
+      fail Mistake { span: token.span, message: "write `{word.lower_ascii()}` in lower case" }
+    }
+  }
+
   while parser.peek().form is not :end {
     statements.push(parser.statement() catch TooDeep(_) {
       fail Mistake { span: parser.peek().span, message: "this is nested too deeply" }
@@ -70,7 +76,7 @@ fn Parser.column(edit self) -> Column {
 
 fn Parser.sort_key(edit self) -> SortKey {
   value = @expression()
-  SortKey { value, is_descending: @eat("descending") }
+  SortKey { value, is_descending: not @eat("ascending") and @eat("descending") }
 }
 
 fn Parser.expression(edit self) -> Expression {

@@ -39,7 +39,7 @@ expect grouped("last(a.b where c or d).e is not missing")
   == "(not (last[(a.b where (c or d))].e is missing))"
 
 test "a list has a title, and may have a condition, columns and an order" {
-  text = "list \"A\" list \"B\" where a show b.c  + # why\n 1, d as \"D\" sort by e descending, f"
+  text = "list \"A\" list \"B\" where a show b.c  + # why\n 1, d as \"D\" sort by e descending, f ascending"
   [:query(bare), :query(full)] = parse(text) else panic("those are two lists")
   expect bare.title == "A" and bare.condition is none and bare.columns.is_empty()
   expect written(try full.condition) == "a"
@@ -53,6 +53,7 @@ expect mistake_in("list \"A\" show a where") == ": expected a value, but found t
 expect mistake_in("list \"A\" sort by a show b")
   == "show: expected `list` or `let`, but found `show`"
 
+expect mistake_in("let x = a > 1 AND b") == "AND: write `and` in lower case"
 expect mistake_in("let count = 1") == "count: expected a new name, but found `count`"
 expect mistake_in("let x = (1 let") == "let: expected `)`, but found `let`"
 expect mistake_in("let x = 1 < a < 3") == "<: comparisons can't be chained"

@@ -44,6 +44,10 @@ fn next_form(edit input: scan.Scanner) -> TokenForm {
     return :text(text)
   }
 
+  if input.eat("==") {
+    fail mistake_since(start, input, "write a single = to compare")
+  }
+
   for symbol in symbols {
     if input.eat(symbol) { return :symbol(symbol) }
   }
@@ -68,6 +72,12 @@ fn number_or_date(edit input: scan.Scanner) -> TokenForm {
       ..mistake_since(start, input, "this isn't a date"),
       hint: "Write a date as 2027-01-06. To subtract, put spaces around the minus sign.",
     })
+  }
+
+  if input.rest.bytes is ['.', next, ..] and next.is_digit() {
+    _ = input.eat(".")
+    input.skip_while(digits)
+    fail mistake_since(start, input, "numbers have to be whole")
   }
 
   :number(number.to_int() else fail mistake_since(start, input, "this number is too large"))

@@ -20,6 +20,8 @@ test "each kind of token is read, and comments are skipped" {
 }
 
 expect mistake_in("a 2027-1-6 b") == "2027-1-6: this isn't a date"
+expect mistake_in("a == b") == "==: write a single = to compare"
+expect mistake_in("1.5 weeks") == "1.5: numbers have to be whole"
 expect mistake_in("2027-02-29") == "2027-02-29: this isn't a date"
 expect mistake_in("a \"b\nc\"") == "\"b: this quote isn't closed"
 expect mistake_in("a “b”") == "“: this character means nothing in a query"
