@@ -1,11 +1,11 @@
 // Checks a query file's names and types, without looking at any records.
-import spelling
 import unicode
 import ./fields { Field }
 import ./parser
 import ./source { Mistake, Span }
 import ./syntax { Definition, Expression, Name, Query }
 import ./types { Arithmetic, Comparison, Kind, Type }
+import ./typos
 
 // Only `compile` can make one, so nothing runs that hasn't been checked.
 pub type Program {
@@ -176,10 +176,9 @@ fn Program.look_up(self, name: Name) -> (Kind?, Type) {
   if name.meaning is :field(field) { return (field.owner, field.type_of) }
   if @definitions.get(name.text()) is some(defined) { return (:lactation, defined.type_of) }
 
-  var known: List<Str> = Field.all.map(field => field.name)
-  for defined_name, _ in @definitions { known.push(defined_name) }
-  hint = match spelling.likely_meant(name.text(), known) {
-    some(at) => "Did you mean `{known[at]}`?"
+  known = Field.all.map(field => copy field.name) + @definitions.keys()
+  hint = match typos.likely_meant(name.text(), known) {
+    some(meant) => "Did you mean `{meant}`?"
     none => "Text goes in double quotes, and a name of your own needs a `let` above its first use."
   }
 
