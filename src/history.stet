@@ -2,7 +2,7 @@
 import ./cows { Breeding, Cow, Finding }
 import ./days { Day }
 import ./fields { Field }
-import ./lactations { Lactation }
+import ./lactations { Lactation, is_since_last_calving }
 import ./treatments { Treatment, spoils_milk }
 import ./values { Value }
 
@@ -44,11 +44,34 @@ pub fn History.value_of(self, field: Field, focus: Focus) -> Value {
       and is_held == any each in @cow.treatments { spoils_milk(each, @today) }
   }
 
+  // So does `holds`, although it's taken from the current lactation, to have them in order.
+  claim if field is :holds {
+    result is :series(_, items)
+      and every each in @cow.treatments { items.has(:treatment(each)) == spoils_milk(each, @today) }
+  }
+
+  claim if field is :milk_clear_on {
+    every each in @cow.treatments {
+      if each.first_dose <= @today {
+        result is :date(clear) and clear > each.last_dose + each.withholding
+      }
+    }
+  }
+
   // Unless a query asks for another lactation, `breedings` has none from before she last calved.
   claim if field is :breedings and focus == @focus() {
     result is :series(_, items) and every item in items {
       item is :breeding(breeding)
         and every calving in @cow.calvings { calving > @today or calving < breeding.date }
+    }
+  }
+
+  // And it has every one since.
+  claim if field is :breedings and focus == @focus() {
+    result is :series(_, items) and every breeding in @cow.breedings {
+      if breeding.date <= @today and is_since_last_calving(@cow, breeding.date, @today) {
+        items.has(:breeding(breeding))
+      }
     }
   }
 

@@ -44,7 +44,7 @@ pub fn of(cow: Cow, today: Day) -> List<Lactation> {
   })
 }
 
-spec fn is_since_last_calving(cow: Cow, day: Day, today: Day) -> Bool {
+pub spec fn is_since_last_calving(cow: Cow, day: Day, today: Day) -> Bool {
   every calving in cow.calvings { calving > today or calving < day }
 }
 
