@@ -18,3 +18,20 @@
 4. A record is never dropped in silence. If a file is missing or a row is wrong, I'm told where, and
    get no lists at all.
 5. A day's lists count only what had happened by that day.
+
+## Other rules
+- All four files have to exist, with all their columns, even if they have no rows.
+- Tags and titles are matched without regard to case, and spaces around a cell are dropped. 7 and 007
+  are different tags. A tag can't be used for two cows, even if one has left.
+- A calving, a breeding or a first dose is refused if it's before the cow's birth or after she left,
+  and so is a calving on the day of her birth.
+- If cows.csv has a wrong row, the other files' problems aren't reported until it's mended.
+- Of two breedings or treatments on one day, the one that's lower in its file is the later.
+- Calvings on different days are different calvings, however close they are.
+- Text sorts without regard to case, and digits at its end sort as a number: 9, 10, B9, B10.
+- A dot on a series leaves out missing values, and has each record once. The sum of nothing is zero.
+- A query file is checked whole, even with `--list`, and one mistake is reported at a time. It needs at
+  least one list, and no two may have the same title.
+- A `let` has to come above its uses, and can't reuse a name.
+- To protect the stack, an expression is refused if it nests about 200 deep or chains about 1,000
+  operators, and a run stops if definitions lead through about 2,000 levels.
