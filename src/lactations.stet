@@ -14,6 +14,29 @@ pub data Lactation {
 // current one.
 pub fn of(cow: Cow, today: Day) -> List<Lactation> {
   claim result.size >= 1
+  claim are_divided_at_calvings(result, cow, today)
+  claim every lactation in result { has_its_breedings(lactation, cow, today) }
+  claim every lactation in result { has_its_treatments(lactation, cow, today) }
+
+  // No breeding counts toward two lactations.
+  claim every later in 0..result.size {
+    every earlier in 0..later {
+      every breeding in result[earlier].breedings { not result[later].breedings.has(breeding) }
+    }
+  }
+
+  // No breeding or treatment falls between two lactations.
+  claim every breeding in cow.breedings {
+    if breeding.date <= today {
+      any lactation in result { lactation.breedings.has(breeding) }
+    }
+  }
+
+  claim every treatment in cow.treatments {
+    if treatment.first_dose <= today {
+      any lactation in result { lactation.treatments.has(treatment) }
+    }
+  }
 
   // The current lactation has no breeding from before a calving, or from the day of one.
   claim every breeding in result[result.size - 1].breedings {
@@ -39,18 +62,121 @@ pub fn of(cow: Cow, today: Day) -> List<Lactation> {
   }
 
   calvings = calvings_by(cow, today)
-  List.filled_by(calvings.size + 1, number => {
+  all = List.filled_by(calvings.size + 1, number => {
     between(cow, calvings.get(number - 1), calvings.get(number), today)
   })
+
+  prove every number in 0..all.size {
+    all[number].calved == calvings.get(number - 1) and all[number].ended == calvings.get(number)
+  }
+
+  prove every at, calving in calvings { all[at + 1].calved == calving }
+  prove are_divided_at_calvings(all, cow, today)
+  prove every lactation in all { has_its_breedings(lactation, cow, today) }
+  prove every lactation in all { has_its_treatments(lactation, cow, today) }
+  prove every breeding in cow.breedings {
+    any lactation in all { lactation.has_breedings_of(breeding.date) }
+  } by {
+    covers_each_day(all, cow, today, breeding.date, all.size - 1)
+  }
+
+  prove every treatment in cow.treatments {
+    any lactation in all { lactation.has_milk_of(treatment.first_dose) }
+  } by {
+    covers_each_day(all, cow, today, treatment.first_dose, all.size - 1)
+  }
+
+  all
 }
 
 pub spec fn is_since_last_calving(cow: Cow, day: Day, today: Day) -> Bool {
   every calving in cow.calvings { calving > today or calving < day }
 }
 
+// Each day on which she has calved ends one lactation and starts the next, and nothing else does.
+pub spec fn are_divided_at_calvings(all: [Lactation], cow: Cow, today: Day) -> Bool {
+  all.size >= 1
+    and all[0].calved is none
+    and all[all.size - 1].ended is none
+    and (every number in 1..all.size {
+      all[number].calved is some(day)
+        and day <= today
+        and cow.calvings.has(day)
+        and all[number - 1].ended == day
+        and (all[number - 1].calved is not some(previous) or previous < day)
+    })
+    and every calving in cow.calvings {
+      if calving <= today {
+        any lactation in all { lactation.calved == calving }
+      }
+    }
+}
+
+// It has the breedings of its days so far, each as often as the records do, and no others.
+pub spec fn has_its_breedings(lactation: Lactation, cow: Cow, today: Day) -> Bool {
+  every breeding: Breeding {
+    lactation.breedings.count_of(breeding)
+      == if breeding.date <= today and lactation.has_breedings_of(breeding.date) {
+        cow.breedings.count_of(breeding)
+      } else {
+        0
+      }
+  }
+}
+
+// It has the treatments that have spoiled its milk on any day so far, each as often as the records
+// do, and no others.
+pub spec fn has_its_treatments(lactation: Lactation, cow: Cow, today: Day) -> Bool {
+  every treatment: Treatment {
+    lactation.treatments.count_of(treatment)
+      == if lactation.is_spoiled_by(treatment, today) {
+        cow.treatments.count_of(treatment)
+      } else {
+        0
+      }
+  }
+}
+
+spec fn Lactation.is_spoiled_by(self, treatment: Treatment, today: Day) -> Bool {
+  any day: Day {
+    day <= today and @has_milk_of(day) and spoils_milk(treatment, day)
+  }
+}
+
+// A breeding on the day of a calving is the old lactation's.
+spec fn Lactation.has_breedings_of(self, day: Int) -> Bool {
+  (@calved is not some(start) or start < day) and (@ended is not some(end) or day <= end)
+}
+
+// The milk on the day of a calving is the new lactation's.
+spec fn Lactation.has_milk_of(self, day: Int) -> Bool {
+  (@calved is not some(start) or start <= day) and (@ended is not some(end) or day < end)
+}
+
+// A day that comes before the end of this lactation is in it, or in an earlier one.
+proof fn covers_each_day(all: [Lactation], cow: Cow, today: Day, day: Day, number: Int) {
+  require are_divided_at_calvings(all, cow, today), 0 <= number < all.size
+  decreases number
+  claim if all[number].ended is not some(end) or day <= end {
+    any lactation in all { lactation.has_breedings_of(day) }
+  }
+
+  claim if all[number].ended is not some(end) or day < end {
+    any lactation in all { lactation.has_milk_of(day) }
+  }
+
+  if number > 0 { covers_each_day(all, cow, today, day, number - 1) }
+}
+
 // Returns the days on which she had calved, in order. Twins may have a row each, but are one
 // calving.
 fn calvings_by(cow: Cow, today: Day) -> List<Day> {
+  claim every day in result { day <= today and cow.calvings.has(day) }
+  claim every day in cow.calvings { day > today or result.has(day) }
+  claim every later in 0..result.size {
+    every earlier in 0..later { result[earlier] < result[later] }
+  }
+
   var calvings = cow.calvings.filter(calving => calving <= today).sorted()
   calvings.dedup()
   calvings

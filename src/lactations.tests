@@ -41,6 +41,17 @@ test "a treatment is in each lactation whose milk it holds" {
   expect treatment_counts(Cow { ..cow, treatments: [treated(100, 100, 3)] }, 200) == [0, 1]
 }
 
+test "a treatment that began on the day before a calving is in the lactation that ends" {
+  cow = Cow { ..heifer, calvings: [100] }
+  expect treatment_counts(Cow { ..cow, treatments: [treated(99, 99, 0)] }, 200) == [1, 0]
+  expect treatment_counts(Cow { ..cow, treatments: [treated(99, 100, 0)] }, 200) == [1, 1]
+}
+
+test "a long hold is in the lactations that it passes through" {
+  cow = Cow { ..heifer, calvings: [100, 200, 300], treatments: [treated(99, 99, 200)] }
+  expect treatment_counts(cow, 400) == [1, 1, 1, 0]
+}
+
 type Early = Int where 0 <= it <= 12  // With so few days, events often fall on the same one.
 
 test "a breeding is in just the lactation numbered by the calvings before it" (
