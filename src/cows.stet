@@ -21,6 +21,16 @@ pub data Breeding {
 pub data PregnancyCheck { date: Day, finding: Finding }
 pub type Finding = pregnant | open
 
+// They're oldest first, and of two on one day, the one that's lower in the file is the later.
+pub spec fn are_breedings_in_order(all: [Breeding]) -> Bool {
+  every later in 0..all.size {
+    every earlier in 0..later {
+      all[earlier].date < all[later].date
+        or (all[earlier].date == all[later].date and all[earlier].line <= all[later].line)
+    }
+  }
+}
+
 // She still counts on the day she leaves, since she may be milked that morning.
 pub fn Cow.is_in_herd(self, today: Day) -> Bool {
   @born <= today and (@left is not some(left) or today <= left)

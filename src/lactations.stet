@@ -1,7 +1,7 @@
 // Divides a cow's life into lactations, as they stood on a given day.
-import ./cows { Breeding, Cow }
+import ./cows { Breeding, Cow, are_breedings_in_order }
 import ./days { Day }
-import ./treatments { Treatment, spoils_milk }
+import ./treatments { Treatment, are_treatments_in_order, spoils_milk }
 
 pub data Lactation {
   calved: Day?,  // This is none for the lactation that starts at her birth.
@@ -17,6 +17,9 @@ pub fn of(cow: Cow, today: Day) -> List<Lactation> {
   claim are_divided_at_calvings(result, cow, today)
   claim every lactation in result { has_its_breedings(lactation, cow, today) }
   claim every lactation in result { has_its_treatments(lactation, cow, today) }
+  claim every lactation in result {
+    are_breedings_in_order(lactation.breedings) and are_treatments_in_order(lactation.treatments)
+  }
 
   // No breeding counts toward two lactations.
   claim every later in 0..result.size {
@@ -73,6 +76,13 @@ pub fn of(cow: Cow, today: Day) -> List<Lactation> {
   prove every at, calving in calvings { all[at + 1].calved == calving }
   prove are_divided_at_calvings(all, cow, today)
   prove every lactation in all { has_its_breedings(lactation, cow, today) }
+  prove every number in 0..all.size {
+    every breeding in all[number].breedings {
+      (number == 0 or calvings[number - 1] < breeding.date)
+        and (number == calvings.size or breeding.date <= calvings[number])
+    }
+  }
+
   prove every lactation in all { has_its_treatments(lactation, cow, today) }
   prove every breeding in cow.breedings {
     any lactation in all { lactation.has_breedings_of(breeding.date) }

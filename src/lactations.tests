@@ -30,6 +30,22 @@ test "a breeding on the day of a calving stays with the lactation that ends" {
   expect breeding_dates(cow, 101) == [[100], [101]]
 }
 
+test "of two breedings on one day, the one that's lower in its file is the later" {
+  upper = Breeding { ..bred(50), line: 3, sire: "Bolt" }
+  lower = Breeding { ..bred(50), line: 4, sire: "Atlas" }
+  earlier = Breeding { ..bred(49), line: 5 }
+  breedings: List<Breeding> = each([upper, lower, earlier], [earlier, lower, upper])
+  expect of(Cow { ..heifer, breedings }, 60)[0].breedings == [earlier, upper, lower]
+}
+
+test "treatments go by their first doses, and then by their lines" {
+  upper = Treatment { ..treated(50, 55, 9), line: 3 }
+  lower = Treatment { ..treated(50, 50, 0), line: 4 }
+  earlier = Treatment { ..treated(49, 58, 20), line: 5 }
+  treatments: List<Treatment> = each([upper, lower, earlier], [earlier, lower, upper])
+  expect of(Cow { ..heifer, treatments }, 60)[0].treatments == [earlier, upper, lower]
+}
+
 test "twins are one calving" {
   expect of(Cow { ..heifer, calvings: [100, 100] }, 100).size == 2
 }

@@ -16,6 +16,18 @@ pub spec fn spoils_milk(treatment: Treatment, day: Int) -> Bool {
     or 1 <= day - treatment.last_dose <= treatment.withholding
 }
 
+// They go by their first doses, and of two on one day, the one that's lower in the file is the
+// later.
+pub spec fn are_treatments_in_order(all: [Treatment]) -> Bool {
+  every later in 0..all.size {
+    every earlier in 0..later {
+      all[earlier].first_dose < all[later].first_dose
+        or (all[earlier].first_dose == all[later].first_dose
+          and all[earlier].line <= all[later].line)
+    }
+  }
+}
+
 // Returns the first day on which this treatment no longer holds her milk.
 pub fn Treatment.clear_on(self) -> Day {
   claim spoils_milk(self, result - 1) and not spoils_milk(self, result)
@@ -27,6 +39,7 @@ pub fn Treatment.clear_on(self) -> Day {
 pub fn holds(treatments: [Treatment], day: Day) -> List<Treatment> {
   claim every treatment in treatments { result.has(treatment) == spoils_milk(treatment, day) }
   claim every treatment in result { treatments.has(treatment) }
+  claim if are_treatments_in_order(treatments) { are_treatments_in_order(result) }
 
   treatments.filter(treatment => treatment.first_dose <= day < treatment.clear_on())
 }

@@ -1,5 +1,5 @@
 import ./days { last_day }
-import ./samples { treated }
+import ./samples { bred, treated }
 
 test "an answer that doesn't fit is a failure" {
   expect calculate(:add, :date(last_day - 1), :duration(1)) == :date(last_day)
@@ -44,4 +44,17 @@ test "gathering keeps repeated values, but not a repeated record" {
   late = Value.treatment(treated(9, 9, 50))
   both = Value.series(:treatment, [early, late])
   expect gather(:treatment, [both, both]) == both
+}
+
+test "gathered records are oldest first, and then in the order of their lines" {
+  breedings = [bred(4), Breeding { ..bred(5), line: 3 }, Breeding { ..bred(5), line: 4 }].map(
+    breeding => Value.breeding(breeding)
+  )
+  expect gather(:breeding, breedings.reversed()) == :series(:breeding, breedings)
+
+  // The last two are alike but for their lines, and are still two treatments.
+  treatments = [treated(4, 9, 9), treated(5, 5, 0), Treatment { ..treated(5, 5, 0), line: 3 }].map(
+    treatment => Value.treatment(treatment)
+  )
+  expect gather(:treatment, treatments.reversed()) == :series(:treatment, treatments)
 }
