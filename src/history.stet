@@ -3,6 +3,7 @@ import ./cows { Breeding, Cow, Finding }
 import ./days { Day }
 import ./fields { Field }
 import ./lactations { Lactation, is_since_last_calving }
+import ./meanings { are_her_holds, is_meaning_of }
 import ./treatments { Treatment, spoils_milk }
 import ./values { Value }
 
@@ -37,6 +38,14 @@ pub fn Focus.on(self, record: Value) -> Focus {
 pub fn History.value_of(self, field: Field, focus: Focus) -> Value {
   // Each name has the type that the checker takes it to have.
   claim result.has_type(field.type_of)
+  claim is_meaning_of(result, field, self, focus)
+
+  // Whatever a query does with `clear_on`, the treatment spoils no milk from that day on.
+  claim if field is :clear_on {
+    result is :date(clear)
+      and focus.treatment is some(given)
+      and every day: Day { day < clear or not spoils_milk(given, day) }
+  }
 
   // Whichever lactation is in focus, `on_hold` goes by every treatment of her life.
   claim if field is :on_hold {
@@ -83,8 +92,7 @@ pub fn History.value_of(self, field: Field, focus: Focus) -> Value {
     :born => :date(@cow.born)
     :age => :duration(@today - @cow.born)
     :on_hold => :truth(treatments.is_on_hold(@cow.treatments, @today))
-    :holds =>
-      treatment_series(treatments.holds(@lactations[@lactations.size - 1].treatments, @today))
+    :holds => @holds()
     :milk_clear_on => date_or_missing(treatments.milk_clear_on(@cow.treatments, @today))
     :lactations =>
       :series(:lactation, List.filled_by(@lactations.size, number => Value.lactation(number)))
@@ -111,6 +119,23 @@ pub fn History.value_of(self, field: Field, focus: Focus) -> Value {
     :withholding => :duration(focus.the_treatment().withholding)
     :clear_on => :date(focus.the_treatment().clear_on())
   }
+}
+
+fn History.holds(self) -> Value {
+  claim result is :series(:treatment, items) and are_her_holds(items, @cow, @today)
+  claim result.has_type(:many(:treatment))
+
+  current = @lactations[@lactations.size - 1]
+  held = treatments.holds(current.treatments, @today)
+  prove lactations.has_its_treatments(current, @cow, @today) and current.ended is none
+  prove current.calved is not some(start) or start <= @today
+  prove every each: Treatment {
+    held.count_of(each)
+      == if spoils_milk(each, @today) { @cow.treatments.count_of(each) } else { 0 }
+  }
+
+  prove treatments.are_treatments_in_order(held)
+  treatment_series(held)
 }
 
 fn Focus.the_breeding(self) -> read Breeding { @breeding else values.ill_typed() }

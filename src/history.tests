@@ -3,6 +3,21 @@ import ./samples { bred, treated }
 
 const cow = Cow { tag: "7", born: 10, calvings: [700, 1100] }
 
+test "her age counts from her birth, however often she has calved" {
+  history = History.new(cow, 1130)
+  focus = Focus { lactation: each(0, 1, 2) }
+  asked: List<Field> = [:today, :cow, :born, :age, :current]
+  expect asked.map(field => history.value_of(field, focus))
+    == [:date(1130), :text("7"), :date(10), :duration(1120), :lactation(2)]
+}
+
+test "each of a treatment's fields has its own value" {
+  focus = Focus { lactation: 2, treatment: treated(1120, 1123, 5) }
+  asked: List<Field> = [:drug, :first_dose, :last_dose, :withholding, :clear_on]
+  expect asked.map(field => History.new(cow, 1130).value_of(field, focus))
+    == [:text("penicillin"), :date(1120), :date(1123), :duration(5), :date(1129)]
+}
+
 test "a lactation's fields come from the one in focus" {
   history = History.new(cow, 1130)
   asked: List<Field> = [:lactation, :started, :calved, :ended, :length, :previous]
