@@ -4,87 +4,219 @@ import server/scenarios { run_command }
 import ./main
 
 // With few cows and few days, events often coincide.
-type Tag = Int where 1 <= it <= 2
+type Tag = Int where 1 <= it <= 3
 type January = Int where 2 <= it <= 12
 type Few = Int where 0 <= it <= 4
 
-type Event = calving | breeding | treatment(more_doses: Few, withholding: Few)
+type Event = calving | breeding(Check?) | treatment(more_doses: Few, withholding: Few)
+data Check { days_later: Few, is_pregnant: Bool }
 data Entry { tag: Tag, day: January, event: Event }
+
+// Cows 1 and 2 are there from January 1 on. Cow 3 is born later, and may leave.
+data Stay { born: Int, left: Int? }
+data Visit { born: January, more_days: January? }
+
+fn stay_of(tag: Tag, visit: Visit) -> Stay {
+  if tag < 3 { return Stay { born: 1, left: none } }
+  Stay { born: visit.born, left: visit.more_days.map(days => visit.born + days - 2) }
+}
+
+fn Stay.includes(self, day: Int) -> Bool { @born <= day and day <= (@left else day) }
+
+// A sire or a drug is named after its entry's position in the diary, so that order shows.
+data Service { entry: Int, day: Int, checked: Int? = none, is_pregnant: Bool = false }
+data Hold { entry: Int, first_dose: Int, days_to_dump: Int }  // That includes today.
 
 data Chalkboard {
   calvings: Int = 0,
-  breedings: Int = 0,
-  breedings_last_time: Int = 0,
-  treatments: Int = 0,
-  days_to_dump: List<Int> = [],  // For each hold, including today.
+  services: List<Service> = [],
+  services_last_time: List<Service> = [],
+  holds: List<Hold> = [],
+  treatments: List<Hold> = [],
+  treatments_last_time: List<Hold> = [],
 }
 
 fn chalkboard(diary: [Entry], tag: Tag, today: January) -> Chalkboard {
   var board = Chalkboard {}
   for day in 1..=today {
-    events = diary.filter(entry => entry.tag == tag and entry.day == day).map(entry => entry.event)
-    board.days_to_dump = board.days_to_dump.map(left => left - 1).filter(left => left > 0)
-    board.breedings += events.count(event => event is :breeding)
-    if events.has(:calving) {
-      board.calvings += 1
-      board.breedings_last_time = board.breedings
-      board.breedings = 0
-      board.treatments = board.days_to_dump.size
+    for edit hold in board.holds { hold.days_to_dump -= 1 }
+    board.holds.retain(hold => hold.days_to_dump > 0)
+
+    todays = List
+      .filled_by(diary.size, entry => Int(entry))
+      .filter(entry => diary[entry].tag == tag and diary[entry].day == day)
+    for entry in todays {
+      if diary[entry].event is :breeding(_) { board.services.push(Service { entry, day }) }
     }
 
-    for event in events {
-      if event is :treatment(more_doses, withholding) {
-        board.treatments += 1
-        board.days_to_dump.push(1 + more_doses + withholding)
+    if todays.any(entry => diary[entry].event is :calving) { board.calve() }
+
+    for entry in todays {
+      if diary[entry].event is :treatment(more_doses, withholding) {
+        hold = Hold { entry, first_dose: day, days_to_dump: 1 + more_doses + withholding }
+        board.holds.push(hold)
+        board.treatments.push(hold)
       }
     }
+
+    for edit service in board.services { service.note_check(diary, day) }
   }
 
   board
 }
 
-fn date(day: Int) -> Text { "2027-01-{day.zero_pad(2)}" }
+fn Chalkboard.calve(edit self) {
+  @calvings += 1
+  @services_last_time = replace(edit @services, [])
+  @treatments_last_time = replace(edit @treatments, @holds)
+}
+
+fn Service.note_check(edit self, diary: [Entry], day: Int) {
+  if diary[@entry].event is :breeding(some(made)) and @day + made.days_later == day {
+    @checked = day
+    @is_pregnant = made.is_pregnant
+  }
+}
 
 const queries = """
-  list "Hold" where on_hold show count(holds), milk_clear_on
-  list "All" show lactation, count(breedings), count(previous.breedings), count(treatments)
+  let service = last(breedings)
+  list "Hold" where on_hold show count(holds), milk_clear_on, holds.drug
+  list "Hold by hand" where any(treatments where clear_on > today) show max(treatments.clear_on)
+  list "Counts" show lactation, count(breedings), count(previous.breedings), count(treatments), age
+  list "Sires" show breedings.sire, "|", previous.breedings.sire
+  list "Drugs" show treatments.first_dose, "|", previous.treatments.drug
+  list "Due" where today - service.date >= 2 days and service.checked is missing show service.sire
+  list "Checked" where service.checked is not missing
+    show service.checked, service.found_pregnant, service.found_open
   """
 
-test "the lists match the chalkboards" (diary: List<Entry>, today: January) with scenarios {
-  var calvings = "cow,date\n", breedings = "cow,date,sire,checked,result\n"
-  var treatments = "cow,drug,first_dose,last_dose,withholding_days\n"
-  for entry in diary {
-    Entry { tag, day, event } = entry
-    match event {
-      :calving => calvings.add("{tag},{date(day)}\n")
-      :breeding => breedings.add("{tag},{date(day)},,,\n")
-      :treatment(more_doses, withholding) =>
-        treatments.add("{tag},pen,{date(day)},{date(day + more_doses)},{withholding}\n")
+// Returns what follows her tag on each list, or none for a list that she isn't on.
+fn cells(board: Chalkboard, born: Int, today: January) -> List<(Text, Text?)> {
+  clear_on = board.holds.map(hold => hold.days_to_dump).max().map(longest => date(today + longest))
+  counts =
+    "{board.calvings} {board.services.size} {board.services_last_time.size} {board.treatments.size}"
+  first_doses = series(board.treatments.map(hold => date(hold.first_dose)))
+  var due: Text? = none, checked: Text? = none
+  if board.services.last() is some(service) {
+    if service.checked is some(day) {
+      checked = "{date(day)} {if service.is_pregnant { "yes no" } else { "no yes" }}"
+    } else if today - service.day >= 2 {
+      due = "sire{service.entry}"
     }
   }
 
-  var held = List<Text>(), all = List<Text>()
-  for tag in 1..=2 {
-    board = chalkboard(diary, tag, today)
-    all.push(
-      "{tag} {board.calvings} {board.breedings} {board.breedings_last_time} {board.treatments}"
-    )
-    if board.days_to_dump.max() is some(longest) {
-      held.push("{tag} {board.days_to_dump.size} {date(today + longest)}")
+  [
+    ("Hold", clear_on.map(day => "{board.holds.size} {day} {drugs(board.holds)}")),
+    ("Hold by hand", clear_on),
+    ("Counts", "{counts} {(today - born).with_noun("day", "days")}"),
+    ("Sires", "{sires(board.services)} | {sires(board.services_last_time)}"),
+    ("Drugs", "{first_doses} | {drugs(board.treatments_last_time)}"),
+    ("Due", due),
+    ("Checked", checked),
+  ]
+}
+
+fn sires(services: [Service]) -> Text { series(services.map(service => "sire{service.entry}")) }
+fn drugs(holds: [Hold]) -> Text { series(holds.map(hold => "drug{hold.entry}")) }
+
+fn series(items: [Text]) -> Text {
+  if items.is_empty() { "-" } else { items.join(", ") }
+}
+
+fn date(day: Int) -> Text { "2027-01-{day.zero_pad(2)}" }
+
+// Returns the lines of the lists, without their headings or their alignment.
+fn expected_lines(diary: [Entry], visit: Visit, today: January) -> List<Text> {
+  var rows = Map<Text, List<Text>>(), herd_size = 0
+  for tag in 1..=3 {
+    stay = stay_of(tag, visit)
+    if not stay.includes(today) { continue }
+
+    herd_size += 1
+    for (title, row) in cells(chalkboard(diary, tag, today), stay.born, today) {
+      edit list = rows.get_or_insert(title, [])
+      if row is some(text) { list.push("{tag} {text}") }
+    }
+  }
+
+  var lines: List<Text> = ["Lists for {date(today)}, with {herd_size} cows in the herd"]
+  for title, list in rows {
+    lines += ["{title}: {list.size.with_noun("cow", "cows")}"] + list
+  }
+
+  lines
+}
+
+fn printed_lines(diary: [Entry], visit: Visit, today: January) -> List<Text> {
+  var cows = "cow,born,left\n"
+  var calvings = "cow,date\n"
+  var breedings = "cow,date,sire,checked,result\n"
+  var treatments = "cow,drug,first_dose,last_dose,withholding_days\n"
+  for tag in reverse 1..=3 {
+    stay = stay_of(tag, visit)
+    cows.add("{tag},{date(stay.born)},{stay.left.map(day => date(day)) else ""}\n")
+  }
+
+  for at, entry in diary {
+    Entry { tag, day, event } = entry
+    match event {
+      :calving => calvings.add("{tag},{date(day)}\n")
+      :breeding(none) => breedings.add("{tag},{date(day)},sire{at},,\n")
+      :breeding(some(made)) => {
+        finding = if made.is_pregnant { "pregnant" } else { "open" }
+        breedings.add("{tag},{date(day)},sire{at},{date(day + made.days_later)},{finding}\n")
+      }
+      :treatment(more_doses, withholding) =>
+        treatments.add("{tag},drug{at},{date(day)},{date(day + more_doses)},{withholding}\n")
     }
   }
 
   files: List<(Str, [u8])> = [
     ("q", queries),
-    ("farm/cows.csv", "cow,born,left\n2,2027-01-01,\n1,2027-01-01,\n"),
+    ("farm/cows.csv", cows),
     ("farm/calvings.csv", calvings),
     ("farm/breedings.csv", breedings),
     ("farm/treatments.csv", treatments),
   ]
+  var lines = List<Text>()
   scenarios.run(main.main, autostart: false, files: files, () => {
     result = run_command("run q farm --on {date(today)}")
-    rows = result.stdout.lines().filter(line => line.get(0) is some('1' | '2'))
     expect result.exit_code == 0
-    expect rows.map(row => row.words().list().join(" ")) == held + all
+    lines = result.stdout.lines()
+      .filter(line => not line.is_empty() and not line.starts_with("cow"))
+      .map(line => line.words().list().join(" "))
   })
+
+  lines
+}
+
+test "the lists match the chalkboards" (entries: List<Entry>, visit: Visit, today: January)
+    with scenarios {
+  set_time_limit(120s)
+
+  // The program refuses a record from outside a cow's stay, and a calving on the day of her birth.
+  diary = entries.filter(entry => {
+    stay = stay_of(entry.tag, visit)
+    stay.includes(entry.day) and not (entry.event is :calving and entry.day == stay.born)
+  })
+
+  expect printed_lines(diary, visit, today) == expected_lines(diary, visit, today)
+}
+
+// Generated diaries needn't have any one case, so this has those that matter most.
+test "the lists match on each day of a busy fortnight" with scenarios {
+  visit = Visit { born: 3, more_days: 7 }
+  diary = [
+    Entry { tag: 1, day: 3, event: :breeding(none) },
+    Entry { tag: 1, day: 3, event: :breeding(Check { days_later: 4, is_pregnant: true }) },
+    Entry { tag: 1, day: 8, event: :treatment(2, 1) },
+    Entry { tag: 1, day: 7, event: :treatment(0, 4) },
+    Entry { tag: 1, day: 9, event: :calving },
+    Entry { tag: 1, day: 9, event: :breeding(none) },
+    Entry { tag: 2, day: 4, event: :breeding(Check { days_later: 3, is_pregnant: false }) },
+    Entry { tag: 3, day: 7, event: :treatment(0, 4) },
+  ]
+  for today in 2..=12 {
+    expect printed_lines(diary, visit, today) == expected_lines(diary, visit, today)
+  }
 }
