@@ -3,8 +3,9 @@ import unicode
 import ./fields { Field }
 import ./parser
 import ./source { Mistake, Span }
-import ./syntax { Definition, Expression, Name, Query }
+import ./syntax { Definition, Expression, Name, Query, Statement }
 import ./types { Arithmetic, Comparison, Kind, Type }
+import ./typing { Scope, are_well_typed, is_well_typed, type_in }
 import ./typos
 
 // Only `compile` can make one, so nothing runs that hasn't been checked.
@@ -12,13 +13,24 @@ pub type Program {
   pub readonly definitions: Map<Text, Defined> = Map(),
   pub readonly queries: List<Query> = [],
 }
+  claim are_well_typed(@definitions)
+  claim every query in @queries { is_well_typed(@definitions, query) }
 
 pub data Defined { value: Expression, type_of: Type }
 
 // Fails with the file's first mistake of syntax, or else its first mistake of any other kind.
 pub fn compile(text: Str) -> Program {
+  // No statement is skipped, so a file is refused if any part of it is misused.
+  claim if succeeds {
+    parser.parse(text) returns statements
+      and every statement in statements { result.has(statement) }
+  }
+
   var program = Program {}
-  for statement in parser.parse(text) {
+  statements = parser.parse(text)
+  for at, statement in statements {
+    invariant every earlier in statements[..at] { program.has(earlier) }
+
     match statement {
       :definition(definition) => program.add_definition(definition)
       :query(query) => program.add_query(query)
@@ -36,6 +48,13 @@ pub fn compile(text: Str) -> Program {
   program
 }
 
+spec fn Program.has(self, statement: Statement) -> Bool {
+  match statement {
+    :definition(definition) => @definitions.get(definition.name)?.value == definition.value
+    :query(query) => @queries.has(query)
+  }
+}
+
 pub fn Program.query_titled(self, title: Str) -> read Query? {
   @queries.first_where(query => unicode.name_key(query.title) == unicode.name_key(title))
 }
@@ -46,7 +65,19 @@ fn Program.add_definition(edit self, definition: Definition) {
   if @definitions.has(name) { fail mistake(name_span, "`{name}` is already defined") }
 
   type_of = @type_at_top(value)
+  spec before = @definitions
+  proof typing.has_no_series_of_tests(before, value, Scope {})
   @definitions[name] = Defined { value, type_of }
+  prove typing.only_adds(before, @definitions)
+  prove every _, defined in @definitions {
+    type_in(@definitions, defined.value, Scope {}) == defined.type_of
+  } by {
+    typing.keeps_its_type(before, @definitions, defined.value, Scope {})
+  }
+
+  prove every query in @queries { is_well_typed(@definitions, query) } by {
+    typing.stays_well_typed(before, @definitions, query)
+  }
 }
 
 fn Program.add_query(edit self, query: Query) {
@@ -75,6 +106,8 @@ fn Program.add_query(edit self, query: Query) {
 }
 
 fn Program.type_at_top(self, expression: Expression) -> Type {
+  claim if succeeds { type_in(@definitions, expression, Scope {}) == result }
+
   @type_of(expression, [:lactation]) catch TooDeep(_) {
     fail mistake(expression.span, "this has too many parts", "Name some of them with `let`.")
   }
@@ -83,6 +116,12 @@ fn Program.type_at_top(self, expression: Expression) -> Type {
 // `scope` has the kinds of record whose fields can be named without a dot.
 fn Program.type_of(self, expression: Expression, scope: [Kind]) -> Type {
   max_depth 1000
+  proved require scope.has(:lactation)
+  spec by_the_rules = type_in(@definitions, expression, scope_of(scope))
+
+  // It finds each misuse, however deep in the expression, and objects to nothing else.
+  claim if succeeds { by_the_rules == result }
+  claim if fails Mistake(_) { by_the_rules is none }
 
   span = expression.span
   match expression.form {
@@ -138,6 +177,10 @@ fn Program.type_of(self, expression: Expression, scope: [Kind]) -> Type {
       found
     }
   }
+}
+
+spec fn scope_of(kinds: [Kind]) -> Scope {
+  Scope { has_breeding: kinds.has(:breeding), has_treatment: kinds.has(:treatment) }
 }
 
 fn Program.type_of_bare_name(self, name: Name, scope: [Kind]) -> Type {

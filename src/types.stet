@@ -105,6 +105,10 @@ pub table Function | needs: Str {
 }
 
 pub fn Function.result_kind(self, item: Kind) -> Kind? {
+  // A sum is allowed just where adding two items gives another.
+  claim if self is :sum { result == arithmetic_kind(:add, item, item) }
+  claim if self is :min | :max { (result is not none) == can_compare(:less, item, item) }
+
   match self {
     :count => :count
     :any => :truth
