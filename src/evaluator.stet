@@ -4,15 +4,21 @@ import ./history { Focus, History }
 import ./source { Mistake }
 import ./syntax { Expression, Name }
 import ./types { Type }
+import ./typing { Scope, is_in_scope, owner_of, type_in, type_of_name }
 import ./values { OutOfRange, Value, ill_typed }
 
 pub type Evaluator {
-  program: read Program,
+  pub readonly program: read Program,
   history: History,
 
   // Each definition's value in each lactation that it has been asked for.
   known: Map<(Text, Size), Value> = Map(),
 }
+  claim every key, value in @known {
+    @program.definitions.get(key.0) is some(defined) and value.has_type(defined.type_of)
+  }
+
+  claim every method { identical(@program, old @program) }
 
 pub fn Evaluator.new(program: Program, take history: History) -> Evaluator {
   Evaluator { program, history }
@@ -21,6 +27,10 @@ pub fn Evaluator.new(program: Program, take history: History) -> Evaluator {
 // The expression has to be one of the program's. This only fails if a value is out of range, or a
 // chain of definitions is thousands long.
 pub fn Evaluator.evaluate(edit self, expression: Expression) -> Value {
+  spec checked = type_in((old self).program.definitions, expression, Scope {})
+  proved require checked is not none
+  claim if succeeds { checked is some(found) and result.has_type(found) }
+
   @value_of(expression, @history.focus()) catch TooDeep(_) {
     fail Mistake { span: expression.span, message: "this goes through too many definitions" }
   }
@@ -29,6 +39,9 @@ pub fn Evaluator.evaluate(edit self, expression: Expression) -> Value {
 fn Evaluator.value_of(edit self, expression: Expression, focus: Focus) -> Value
     fails Mistake | TooDeep {
   max_depth 2000
+  spec checked = type_in((old self).program.definitions, expression, focus.scope())
+  proved require checked is not none
+  claim if succeeds { checked is some(found) and result.has_type(found) }
 
   match expression.form {
     :count(number) => :count(number)
@@ -70,15 +83,27 @@ fn Evaluator.value_of(edit self, expression: Expression, focus: Focus) -> Value
 }
 
 fn Evaluator.is_true(edit self, condition: Expression, focus: Focus) -> Bool {
+  proved require type_in(@program.definitions, condition, focus.scope()) is some(:one(:truth))
+
   :truth(is_true) = @value_of(condition, focus) else ill_typed()
   is_true
 }
 
 fn Evaluator.member(edit self, owner: Value, name: Name, focus: Focus) -> Value {
+  spec field = type_of_name((old self).program.definitions, name)
+  proved require owner_of(name) is some(kind)
+    and field is some(found)
+    and (owner.has_type(:one(kind)) or (owner.has_type(:many(kind)) and found != :one(:truth)))
+  claim if succeeds {
+    field is some(found)
+      and result.has_type(if owner is :series(_, _) { :many(found.kind()) } else { found })
+  }
+
   match owner {
     :missing => values.blank(@type_of(name))
     :series(_, records) => {
       parts = records.map(record => @value_of_name(name, focus.on(record)))
+      prove every part in parts { field is some(found) and part.has_type(found) }
       values.gather(@type_of(name).kind(), parts)
     }
     else => @value_of_name(name, focus.on(owner))
@@ -86,6 +111,10 @@ fn Evaluator.member(edit self, owner: Value, name: Name, focus: Focus) -> Value 
 }
 
 fn Evaluator.value_of_name(edit self, name: Name, focus: Focus) -> Value {
+  spec checked = type_of_name((old self).program.definitions, name)
+  proved require checked is not none and is_in_scope(name, focus.scope())
+  claim if succeeds { checked is some(found) and result.has_type(found) }
+
   if name.meaning is :field(field) { return @history.value_of(field, focus) }
 
   key: (Text, Size) = (name.text(), focus.lactation)
@@ -97,13 +126,17 @@ fn Evaluator.value_of_name(edit self, name: Name, focus: Focus) -> Value {
 }
 
 fn Evaluator.type_of(self, name: Name) -> Type {
+  proved require type_of_name(@program.definitions, name) is not none
+  claim type_of_name(@program.definitions, name) == result
+
   if name.meaning is :field(field) { field.type_of } else { definition(@program, name).type_of }
 }
 
 fn definition(program: Program, name: Name) -> read Defined {
   from program
+  proved require name.meaning is :defined(text) and program.definitions.has(text)
 
-  program.definitions.get(name.text()) else panic("the checker refuses an unknown name")
+  program.definitions.get(name.text()) else ill_typed()
 }
 
 fn Evaluator.out_of_range(self, expression: Expression) -> Mistake {

@@ -5,6 +5,7 @@ import ./fields { Field }
 import ./lactations { Lactation, is_since_last_calving }
 import ./meanings { are_her_holds, is_meaning_of }
 import ./treatments { Treatment, spoils_milk }
+import ./typing { Scope }
 import ./values { Value }
 
 pub type History {
@@ -26,7 +27,14 @@ pub data Focus { lactation: Size, breeding: Breeding? = none, treatment: Treatme
 // Returns the focus that a list starts with, which is on the current lactation.
 pub fn History.focus(self) -> Focus { Focus { lactation: @lactations.size - 1 } }
 
+pub spec fn Focus.scope(self) -> Scope {
+  Scope { has_breeding: @breeding is not none, has_treatment: @treatment is not none }
+}
+
 pub fn Focus.on(self, record: Value) -> Focus {
+  proved require record.kind() is some(kind) and kind.is_record()
+  claim record.kind() is some(kind) and result.scope() == @scope().inside(kind)
+
   match record {
     :lactation(number) => Focus { ..self, lactation: number }
     :breeding(breeding) => Focus { ..self, breeding }
@@ -36,6 +44,8 @@ pub fn Focus.on(self, record: Value) -> Focus {
 }
 
 pub fn History.value_of(self, field: Field, focus: Focus) -> Value {
+  proved require field.owner is not some(kind) or focus.scope().has(kind)
+
   // Each name has the type that the checker takes it to have.
   claim result.has_type(field.type_of)
   claim is_meaning_of(result, field, self, focus)
@@ -138,8 +148,17 @@ fn History.holds(self) -> Value {
   treatment_series(held)
 }
 
-fn Focus.the_breeding(self) -> read Breeding { @breeding else values.ill_typed() }
-fn Focus.the_treatment(self) -> read Treatment { @treatment else values.ill_typed() }
+fn Focus.the_breeding(self) -> read Breeding {
+  proved require @breeding is not none
+
+  @breeding else values.ill_typed()
+}
+
+fn Focus.the_treatment(self) -> read Treatment {
+  proved require @treatment is not none
+
+  @treatment else values.ill_typed()
+}
 
 fn date_or_missing(day: Day?) -> Value {
   if day is some(known) { :date(known) } else { :missing }

@@ -7,15 +7,27 @@ import ./days { Day }
 import ./evaluator { Evaluator }
 import ./history { History }
 import ./syntax { Query, SortKey }
+import ./typing { is_well_typed }
 import ./values { Value }
 
 type Row { tag: Text, cells: List<Value>, keys: List<Rank?> }
+  claim every cell in @cells { can_be_shown(cell) }
+
+spec fn can_be_shown(value: Value) -> Bool {
+  match value {
+    :missing => true
+    :series(kind, _) => value.has_type(:many(kind)) and not kind.is_record()
+    else => value.kind() is some(kind) and not kind.is_record()
+  }
+}
 
 // Where a value comes in a sort.
 type Rank = (Text, Int, Text)
 
 // Returns these lists of the program's, as they stand on this day.
 pub fn lists(program: Program, queries: [Query], herd: [Cow], today: Day) -> Text {
+  proved require every query in queries { program.queries.has(query) }
+
   var rows = List.filled(queries.size, List<Row>()), herd_size = 0
   for cow in herd {
     if not cow.is_in_herd(today) { continue }
@@ -40,6 +52,9 @@ pub fn lists(program: Program, queries: [Query], herd: [Cow], today: Day) -> Tex
 
 // Returns none if the cow isn't on this list.
 fn row_of(edit evaluator: Evaluator, query: Query, cow: Cow) -> Row? {
+  proved require is_well_typed(evaluator.program.definitions, query)
+  claim identical(evaluator.program, old evaluator.program)
+
   if query.condition is some(condition) and evaluator.evaluate(condition) is :truth(false) {
     return none
   }
@@ -65,6 +80,8 @@ fn comes_before(a: Row, b: Row, order: [SortKey]) -> Bool {
 }
 
 fn rank(value: Value) -> Rank? {
+  proved require value is :missing or (value.kind() is some(kind) and not kind.is_record())
+
   match value {
     :missing => none
     :truth(is_true) => ("", if is_true { 1 } else { 0 }, "")
@@ -100,6 +117,8 @@ fn layout(query: Query, rows: [Row]) -> Text {
 }
 
 fn cell_text(value: Value) -> Text {
+  proved require can_be_shown(value)
+
   match value {
     :missing | :series(_, []) => "-"
     :truth(is_true) => if is_true { "yes" } else { "no" }

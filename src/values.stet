@@ -4,7 +4,7 @@ import unicode
 import ./cows { Breeding }
 import ./days { Day }
 import ./treatments { Treatment }
-import ./types { Arithmetic, Comparison, Function, Kind, Type, arithmetic_kind }
+import ./types { Arithmetic, Comparison, Function, Kind, Type, arithmetic_kind, can_compare }
 
 pub type Value =
   | missing  // Such as a heifer's calving date. A test or a series is never missing.
@@ -65,6 +65,11 @@ pub fn Value.amount(self) -> Int? {
 }
 
 pub fn calculate(operator: Arithmetic, left: Value, right: Value) -> Value {
+  proved require left is :missing
+    or right is :missing
+    or (left.kind() is some(a)
+      and right.kind() is some(b)
+      and arithmetic_kind(operator, a, b) is not none)
   claim if left is :missing or right is :missing { succeeds and result is :missing }
 
   // An answer has the kind that the checker expected, and is exact.
@@ -102,6 +107,11 @@ pub fn calculate(operator: Arithmetic, left: Value, right: Value) -> Value {
 
 // No comparison holds of a missing value, not even `!=`.
 pub fn compare(operator: Comparison, left: Value, right: Value) -> Bool {
+  // Only the numbers are compared below, so nothing else would stop a date from equaling a count.
+  proved require left is :missing
+    or right is :missing
+    or (left.kind() is some(a) and right.kind() is some(b) and can_compare(operator, a, b))
+
   if left is :missing or right is :missing { return false }
 
   if (left.amount(), right.amount()) is (some(a), some(b)) {
@@ -125,6 +135,14 @@ pub fn compare(operator: Comparison, left: Value, right: Value) -> Bool {
 }
 
 pub fn summarize(function: Function, series: Value) -> Value {
+  proved require series is :series(kind, _)
+    and series.has_type(:many(kind))
+    and kind != :truth
+    and function.result_kind(kind) is not none
+  claim if succeeds and series is :series(kind, _) and function.result_kind(kind) is some(found) {
+    result.has_type(:one(found))
+  }
+
   :series(kind, items) = series else ill_typed()
   match function {
     :count => :count(items.size)
@@ -135,7 +153,12 @@ pub fn summarize(function: Function, series: Value) -> Value {
     :max => items.max_by(item => item.amount() else ill_typed()) else :missing
     :sum => {
       var total: Value = if kind is :count { :count(0) } else { :duration(0) }
-      for item in items { total = calculate(:add, total, item) }
+      for item in items {
+        invariant total.kind() == kind
+
+        total = calculate(:add, total, item)
+      }
+
       total
     }
   }
@@ -144,8 +167,13 @@ pub fn summarize(function: Function, series: Value) -> Value {
 // Joins one field's values from several records into a series. Missing values are left out. Records
 // are put in order and appear once, though a treatment may have come from two lactations.
 pub fn gather(kind: Kind, parts: [Value]) -> Value {
+  proved require every part in parts { part.has_type(:one(kind)) or part.has_type(:many(kind)) }
+  claim result.has_type(:many(kind))
+
   var items = List<Value>()
   for part in parts {
+    invariant every item in items { item.kind() == kind }
+
     match part {
       :missing => {}
       :series(_, inner) => items.extend(inner)
@@ -162,6 +190,8 @@ pub fn gather(kind: Kind, parts: [Value]) -> Value {
 }
 
 fn place_in_time(record: Value) -> (Int, Int) {
+  proved require record.kind() is some(kind) and kind.is_record()
+
   match record {
     :lactation(number) => (number, 0)
     :breeding(breeding) => (breeding.date, breeding.line)
@@ -170,4 +200,9 @@ fn place_in_time(record: Value) -> (Int, Int) {
   }
 }
 
-pub fn ill_typed() -> never { panic("the checker accepted a query that mixes up types") }
+// Each caller has to prove that it never gets here.
+pub fn ill_typed() -> never {
+  proved require false
+
+  panic("the checker accepted a query that mixes up types")
+}
