@@ -111,6 +111,13 @@ pub fn compare(operator: Comparison, left: Value, right: Value) -> Bool {
   proved require left is :missing
     or right is :missing
     or (left.kind() is some(a) and right.kind() is some(b) and can_compare(operator, a, b))
+  claim if left is :missing or right is :missing { not result }
+  claim if left.amount() is some(a) and right.amount() is some(b) {
+    result
+      == ((a < b and operator is :less | :at_most | :unequal)
+        or (a == b and operator is :at_most | :equal | :at_least)
+        or (a > b and operator is :unequal | :at_least | :greater))
+  }
 
   if left is :missing or right is :missing { return false }
 
@@ -143,18 +150,23 @@ pub fn summarize(function: Function, series: Value) -> Value {
     result.has_type(:one(found))
   }
 
+  claim if series is :series(_, items) {
+    if succeeds { is_summary(result, function, items) } else { function is :sum }
+  }
+
   :series(kind, items) = series else ill_typed()
   match function {
     :count => :count(items.size)
     :any => :truth(not items.is_empty())
     :first => items.first() else :missing
     :last => items.last() else :missing
-    :min => items.min_by(item => item.amount() else ill_typed()) else :missing
-    :max => items.max_by(item => item.amount() else ill_typed()) else :missing
+    :min => items.min_by(item => item.amount() else panic("these are quantities")) else :missing
+    :max => items.max_by(item => item.amount() else panic("these are quantities")) else :missing
     :sum => {
       var total: Value = if kind is :count { :count(0) } else { :duration(0) }
-      for item in items {
+      for at, item in items {
         invariant total.kind() == kind
+          and amount_in(total) == items[..at].sum(each => amount_in(each))
 
         total = calculate(:add, total, item)
       }
@@ -164,15 +176,46 @@ pub fn summarize(function: Function, series: Value) -> Value {
   }
 }
 
+spec fn is_summary(value: Value, function: Function, items: [Value]) -> Bool {
+  match function {
+    :count => value is :count(number) and number == items.size
+    :any => value == :truth(items.size > 0)
+    :sum => amount_in(value) == items.sum(item => amount_in(item))
+    :first | :last | :min | :max if items.size == 0 => value is :missing
+    :first => value == items[0]
+    :last => value == items[items.size - 1]
+    :min => items.has(value) and every item in items { amount_in(value) <= amount_in(item) }
+    :max => items.has(value) and every item in items { amount_in(value) >= amount_in(item) }
+  }
+}
+
+spec fn amount_in(value: Value) -> Int {
+  match value {
+    :count(amount) | :duration(amount) => amount
+    :date(day) => day
+    else => 0
+  }
+}
+
 // Joins one field's values from several records into a series. Missing values are left out. Records
 // are put in order and appear once, though a treatment may have come from two lactations.
 pub fn gather(kind: Kind, parts: [Value]) -> Value {
   proved require every part in parts { part.has_type(:one(kind)) or part.has_type(:many(kind)) }
   claim result.has_type(:many(kind))
 
+  // No value is lost or made up.
+  claim result is :series(_, items) and every value: Value {
+    items.has(value) == any part in parts { gives(part, value) }
+  }
+
+  claim if kind.is_record() { result is :series(_, items) and are_in_order(items) }
+
   var items = List<Value>()
-  for part in parts {
+  for at, part in parts {
     invariant every item in items { item.kind() == kind }
+    invariant every value: Value {
+      items.has(value) == any done in parts[..at] { gives(done, value) }
+    }
 
     match part {
       :missing => {}
@@ -183,10 +226,31 @@ pub fn gather(kind: Kind, parts: [Value]) -> Value {
 
   if kind.is_record() {
     items.sort_by(record => place_in_time(record))
+    prove every item in items { item.kind() == kind }
+    prove are_in_order(items)
     items.dedup()
   }
 
   :series(kind, items)
+}
+
+spec fn gives(part: Value, value: Value) -> Bool {
+  if part is :series(_, items) { items.has(value) } else { part == value and part is not :missing }
+}
+
+spec fn are_in_order(records: [Value]) -> Bool {
+  every later in 0..records.size {
+    every earlier in 0..later { not is_before(records[later], records[earlier]) }
+  }
+}
+
+spec fn is_before(first: Value, second: Value) -> Bool {
+  match (first, second) {
+    (:lactation(a), :lactation(b)) => a < b
+    (:breeding(a), :breeding(b)) => not cows.are_breedings_in_order([b, a])
+    (:treatment(a), :treatment(b)) => not treatments.are_treatments_in_order([b, a])
+    else => false
+  }
 }
 
 fn place_in_time(record: Value) -> (Int, Int) {
