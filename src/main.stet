@@ -47,6 +47,17 @@ fn main() -> u8 {
 }
 
 fn perform(command: Command) {
+  // No record is read until the whole query file has been accepted.
+  claim before read_records(_, _) { checker.compile returned _ }
+
+  // Nothing goes to standard output after a mistake in a query, a wrong row or an unreadable file.
+  claim before io.with_stdout(_) {
+    checker.compile never failed
+      and records.parse never failed
+      and io.read_text never failed
+      and report.lists never failed
+  }
+
   (:run(file, _, _) | :check(file)) = command
   text = read_text(file.path())
   output = match command {
