@@ -15,10 +15,14 @@ pub type Evaluator {
   known: Map<(Text, Size), Value> = Map(),
 }
   claim every key, value in @known {
-    @program.definitions.get(key.0) is some(defined) and value.has_type(defined.type_of)
+    @program.definitions.get(key.0) is some(defined)
+      and value.has_type(defined.type_of)
+      and value.is_within(@history.lactations.size)
   }
 
-  claim every method { identical(@program, old @program) }
+  claim every method {
+    identical(@program, old @program) and identical(@history, old @history)
+  }
 
 pub fn Evaluator.new(program: Program, take history: History) -> Evaluator {
   Evaluator { program, history }
@@ -30,6 +34,7 @@ pub fn Evaluator.evaluate(edit self, expression: Expression) -> Value {
   spec checked = type_in((old self).program.definitions, expression, Scope {})
   proved require checked is not none
   claim if succeeds { checked is some(found) and result.has_type(found) }
+  claim never panics except ["deep recursion", "deep values"]
 
   @value_of(expression, @history.focus()) catch TooDeep(_) {
     fail Mistake { span: expression.span, message: "this goes through too many definitions" }
@@ -40,8 +45,8 @@ fn Evaluator.value_of(edit self, expression: Expression, focus: Focus) -> Value
     fails Mistake | TooDeep {
   max_depth 2000
   spec checked = type_in((old self).program.definitions, expression, focus.scope())
-  proved require checked is not none
-  claim if succeeds { checked is some(found) and result.has_type(found) }
+  proved require checked is not none, @can_focus_on(focus)
+  claim if succeeds { checked is some(found) and @fits(result, found) }
 
   match expression.form {
     :count(number) => :count(number)
@@ -84,6 +89,7 @@ fn Evaluator.value_of(edit self, expression: Expression, focus: Focus) -> Value
 
 fn Evaluator.is_true(edit self, condition: Expression, focus: Focus) -> Bool {
   proved require type_in(@program.definitions, condition, focus.scope()) is some(:one(:truth))
+  proved require @can_focus_on(focus)
 
   :truth(is_true) = @value_of(condition, focus) else ill_typed()
   is_true
@@ -91,19 +97,20 @@ fn Evaluator.is_true(edit self, condition: Expression, focus: Focus) -> Bool {
 
 fn Evaluator.member(edit self, owner: Value, name: Name, focus: Focus) -> Value {
   spec field = type_of_name((old self).program.definitions, name)
+  proved require @can_focus_on(focus)
   proved require owner_of(name) is some(kind)
     and field is some(found)
-    and (owner.has_type(:one(kind)) or (owner.has_type(:many(kind)) and found != :one(:truth)))
+    and (@fits(owner, :one(kind)) or (@fits(owner, :many(kind)) and found != :one(:truth)))
   claim if succeeds {
     field is some(found)
-      and result.has_type(if owner is :series(_, _) { :many(found.kind()) } else { found })
+      and @fits(result, if owner is :series(_, _) { :many(found.kind()) } else { found })
   }
 
   match owner {
     :missing => values.blank(@type_of(name))
     :series(_, records) => {
       parts = records.map(record => @value_of_name(name, focus.on(record)))
-      prove every part in parts { field is some(found) and part.has_type(found) }
+      prove every part in parts { field is some(found) and @fits(part, found) }
       values.gather(@type_of(name).kind(), parts)
     }
     else => @value_of_name(name, focus.on(owner))
@@ -112,8 +119,8 @@ fn Evaluator.member(edit self, owner: Value, name: Name, focus: Focus) -> Value 
 
 fn Evaluator.value_of_name(edit self, name: Name, focus: Focus) -> Value {
   spec checked = type_of_name((old self).program.definitions, name)
-  proved require checked is not none and is_in_scope(name, focus.scope())
-  claim if succeeds { checked is some(found) and result.has_type(found) }
+  proved require checked is not none and is_in_scope(name, focus.scope()), @can_focus_on(focus)
+  claim if succeeds { checked is some(found) and @fits(result, found) }
 
   if name.meaning is :field(field) { return @history.value_of(field, focus) }
 
@@ -145,4 +152,13 @@ fn Evaluator.out_of_range(self, expression: Expression) -> Mistake {
     message: "for cow {@history.cow.tag}, this is out of range",
     hint: "A date has to be in the years 0 to 9999, and a number has to fit in 64 bits.",
   }
+}
+
+// The value has this type, and names no lactation that she hasn't had.
+spec fn Evaluator.fits(self, value: Value, wanted: Type) -> Bool {
+  value.has_type(wanted) and value.is_within(@history.lactations.size)
+}
+
+spec fn Evaluator.can_focus_on(self, focus: Focus) -> Bool {
+  focus.lactation < @history.lactations.size
 }

@@ -14,6 +14,7 @@ pub type History {
   pub readonly lactations: List<Lactation>,
 }
   claim @lactations == lactations.of(@cow, @today)
+  claim @lactations.size >= 1
 
 pub fn History.new(take cow: Cow, today: Day) -> History {
   claim result.cow == old cow and result.today == today
@@ -45,6 +46,8 @@ pub fn Focus.on(self, record: Value) -> Focus {
 
 pub fn History.value_of(self, field: Field, focus: Focus) -> Value {
   proved require field.owner is not some(kind) or focus.scope().has(kind)
+  proved require focus.lactation < @lactations.size
+  claim result.is_within(@lactations.size)
 
   // Each name has the type that the checker takes it to have.
   claim result.has_type(field.type_of)

@@ -44,6 +44,15 @@ pub fn Value.has_type(self, wanted: Type) -> Bool {
   }
 }
 
+// Each lactation in it is one of the first `count`.
+pub spec fn Value.is_within(self, count: Int) -> Bool {
+  match self {
+    :lactation(number) => number < count
+    :series(_, items) => every item in items { item is not :lactation(number) or number < count }
+    else => true
+  }
+}
+
 // Returns the value of a field of a record that's missing.
 pub fn blank(wanted: Type) -> Value {
   claim result.has_type(wanted)
