@@ -25,6 +25,8 @@
   are different tags. A tag can't be used for two cows, even if one has left.
 - A calving, a breeding or a first dose is refused if it's before the cow's birth or after she left,
   and so is a calving on the day of her birth.
+- A quoted cell may have several lines. But it's refused if it also has as many commas as a row, and a
+  date on its own between commas or line breaks, since stray quotes have then probably swallowed a row.
 - If cows.csv has a wrong row, the other files' problems aren't reported until it's mended.
 - Of two breedings or treatments on one day, the one that's lower in its file is the later.
 - Calvings on different days are different calvings, however close they are.

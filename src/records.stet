@@ -73,6 +73,8 @@ fn each_row(file: File, text: Str, add: fn(csv.Reader) fails BadRow) -> List<Pro
   var problems = List<Problem>()
   {
     var reader = csv.named_reader(text, ',')
+    if hides_rows(reader.names) { return [Problem { file, line: 1, message: runaway_quote }] }
+
     reader.rename_columns(name => unicode.name_key(name))
     if file.columns.split(',').first_where(column => not reader.names.has(column)) is some(column) {
       message = "there's no `{column}` column. The first row needs {file.columns}"
@@ -81,6 +83,11 @@ fn each_row(file: File, text: Str, add: fn(csv.Reader) fails BadRow) -> List<Pro
 
     while reader.next() {
       if reader.row.all(cell => cell.is_blank()) { continue }  // Spreadsheets save such rows.
+      if hides_rows(reader.row) {
+        problems.push(Problem { file, line: reader.line, message: runaway_quote })
+        continue
+      }
+
       add(reader) catch e {
         problems.push(Problem { file, line: reader.line, message: e.message })
       }
@@ -90,6 +97,19 @@ fn each_row(file: File, text: Str, add: fn(csv.Reader) fails BadRow) -> List<Pro
   }
 
   problems
+}
+
+const runaway_quote = "a double quote on this line runs on into the rows below"
+const cell_ends = ascii_set(",\n")
+
+// Two stray quotes in one column, such as ditto marks, are valid CSV, and all that's between them
+// is one cell. Unlike a note of several lines, it has a whole row's commas, and a date on its own.
+fn hides_rows(row: [Text]) -> Bool {
+  row.any(text => {
+    text.has('\n')
+      and text.count(",") >= row.size - 1
+      and text.split_in(cell_ends).any(part => days.parse(unicode.trim(part)) is not none)
+  })
 }
 
 type Herd { by_tag: Map<Text, Cow> = Map() }

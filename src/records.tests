@@ -117,6 +117,69 @@ test "a row that's cut short is refused" {
     .starts_with("treatments:2: ")
 }
 
+// To CSV, these are one row with a note of two lines. The second treatment used to vanish.
+test "ditto marks in a column of notes can't hide a row" {
+  treatments = """
+    cow,drug,first_dose,last_dose,withholding_days,notes
+    7,pen,2025-01-01,2025-01-01,4,sore foot
+    7,pen,2025-02-01,2025-02-01,4,"
+    7,pen,2025-03-01,2025-03-01,4,"
+    """
+  expect problems_in(Files { ..with_rows(), treatments })
+    == "treatments:3: a double quote on this line runs on into the rows below"
+}
+
+test "a quote in the header can't hide a row" {
+  expect problems_in(Files { ..with_rows(), calvings: "cow,date,\"notes\n7,2025-01-01,\"\n" })
+    == "calvings:1: a double quote on this line runs on into the rows below"
+}
+
+test "a note may have several lines, or commas and dates" {
+  note = each(
+    "hard pull,\nvet came, twice, on 2025-01-02",
+    "seen,\n2025-01-02",
+    "seen, 2025-01-02, 2025-01-03",
+  )
+  calvings = "cow,date,notes\n7,2025-01-01,\"{note}\"\n7,2026-01-01,\n"
+  expect parse(Files { ..with_rows(), calvings })[0].calvings
+    == [day("2025-01-01"), day("2026-01-01")]
+}
+
+table Note  | cell: Str {
+  blank     | ""
+  plain     | "sore"
+  quoted    | `"sore, lame"`
+  two_lines | "\"sore\nlame\""
+  ditto     | `"`
+  unclosed  | `"sore`
+  inches    | `cut 2"`
+}
+
+type Place = Int where 0 <= it <= 2
+type Notes = List<Note> where it.size <= 4
+
+test "whatever the notes say, each row is kept or the file is refused" (
+  notes: Notes,
+  column: Place,
+) {
+  var calvings = with_note(["cow", "date"], column, "notes")
+  for note in notes {
+    calvings.add(with_note(["7", "2025-01-01"], column, note.cell))
+  }
+
+  herd = parse(Files { ..with_rows(), calvings }) catch _ {
+    expect notes.any(note => note is :ditto | :unclosed | :inches)
+    return
+  }
+
+  expect herd[0].calvings.size == notes.size
+}
+
+fn with_note(take cells: List<Str>, column: Place, note: Str) -> Text {
+  cells.insert(column, note)
+  "{cells.join(",")}\n"
+}
+
 test "each kind of event is warned of until its day comes" {
   herd = parse(
     with_rows(
