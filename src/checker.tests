@@ -77,6 +77,7 @@ test "each part of a list is checked" {
   expect mistake_in("list \"A\" show age, holds") == "holds: can't show a series of treatments"
   expect mistake_in("list \"A\" sort by holds.drug")
     == "holds.drug: can't sort by a series of texts"
+  expect mistake_in("list \"A\" sort by previous") == "previous: can't sort by a lactation"
   expect mistake_in("list \"A\" list \"a\"") == "\"a\": an earlier list has this title"
   expect mistake_in("# nothing") == ": this file has no lists"
 }

@@ -62,6 +62,63 @@ test "what a heifer doesn't have is missing, false or empty" {
   expect answer("sum(holds.withholding)", heifer) == :duration(0)
 }
 
+test "`and`, `or`, `not`, `=` and `!=`, for each pair of answers" {
+  left = each(true, false)
+  right = each(true, false)
+  definitions = "let a = 1 = {if left { 1 } else { 0 }} let b = 1 = {if right { 1 } else { 0 }}"
+  expect ["a and b", "a or b", "not a", "a = b", "a != b"].map(
+    test_text => answer(test_text, definitions: definitions)
+  )
+    == [left and right, left or right, not left, left == right, left != right].map(
+      is_true => Value.truth(is_true)
+    )
+}
+
+test "`else` leaves a value that isn't missing" {
+  expect answer("calved else born") == :date(1100)
+  expect answer("ended else previous.calved else born") == :date(700)
+}
+
+test "texts that differ only in case aren't unequal" {
+  expect answer(`last(previous.breedings).sire != "ATLAS"`) == :truth(false)
+  expect answer(`last(previous.breedings).sire != "Bolt"`) == :truth(true)
+}
+
+// Each ~ is a name that has another value in the current lactation.
+test "every operand is read from the lactation in focus" {
+  pattern = each(
+    "~length + ~length",
+    "~lactation = 1",
+    "1 = ~lactation",
+    "~ended is missing",
+    "~ended else born",
+    "first(lactations).calved else ~calved",
+    "not any(~breedings)",
+    "any(~breedings) and any(~breedings)",
+    "any(~breedings) or 1 = 2",
+    "1 = 2 or any(~breedings)",
+    "~previous.length",
+    "~breedings.date",
+    "~breedings where date > ~calved",
+    "~treatments where first_dose > ~calved",
+  )
+  definitions = "let asked = {pattern.replace("~", "")}"
+  expected = answer(pattern.replace("~", "previous."))
+  expect answer("previous.asked", definitions: definitions) == expected
+  expect answer("asked", definitions: definitions) != expected
+}
+
+test "a `where` or a dot inside another has its own record" {
+  expect answer("(previous.breedings where date = max(previous.breedings.date)).date")
+    == :series(:date, [:date(820)])
+  expect answer(
+    "count(previous.treatments where any(previous.treatments where withholding = 4 days))"
+  ) == :count(2)
+  expect answer(
+    "(previous.breedings where any(previous.treatments where first_dose - date > 250 days)).date"
+  ) == :series(:date, [:date(780)])
+}
+
 test "a date that's out of range is reported" {
   expect answer("today + 999999 weeks") fails Mistake {
     message: "for cow 2, this is out of range",
