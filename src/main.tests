@@ -98,6 +98,16 @@ test "a wrong row or a missing file gives no lists" with scenarios {
   })
 }
 
+test "every wrong row is printed" with scenarios {
+  with_example(() => {
+    write_file("farm/calvings.csv", "cow,date\n101,\n102,\n")
+    expect run_command("run q farm") == CommandResult {
+      exit_code: 1,
+      stderr: "farm/calvings.csv:2: `date` is blank\nfarm/calvings.csv:3: `date` is blank\n",
+    }
+  })
+}
+
 test "a treatment with a mistyped year is warned of" with scenarios {
   with_example(() => {
     write_file("farm/treatments.csv", concat([

@@ -95,6 +95,38 @@ test "every wrong calving and breeding is reported" {
     """
 }
 
+test "a tag is never reused, and leading zeros make another tag" {
+  expect problems_in(with_rows(cows: "7,2020-01-01,2021-01-01\n007,2020-01-01,\n7,2023-01-01,"))
+    == "cows:4: cow 7 is listed twice"
+}
+
+test "a wrong cow's records aren't reported too" {
+  expect problems_in(with_rows(cows: "7,,", calvings: "7,2025-01-01")) == "cows:2: `born` is blank"
+}
+
+test "a breeding or a first dose has to be in her time in the herd" {
+  files = with_rows(
+    breedings: "7,2023-02-28,,,\n7,2027-06-01,,,\n7,2027-06-02,,,",
+    treatments: "7,pen,2023-02-28,2023-03-01,4\n7,pen,2023-03-01,2027-06-02,4\n7,pen,2027-06-02,2027-06-02,4",
+  )
+  expect problems_in(files) == """
+    breedings:2: `date` is before cow 7 was born, on 2023-03-01
+    breedings:4: `date` is after cow 7 left, on 2027-06-01
+    treatments:2: `first_dose` is before cow 7 was born, on 2023-03-01
+    treatments:4: `first_dose` is after cow 7 left, on 2027-06-01
+    """
+}
+
+test "a pregnancy check without its result isn't dropped" {
+  expect problems_in(with_rows(breedings: "7,2025-01-02,,2025-02-10,"))
+    == "breedings:2: `result` is blank"
+}
+
+test "two identical treatments are told apart by their lines" {
+  herd = parse(with_rows(treatments: "7,pen,2025-01-01,2025-01-01,4\n".repeat(2)))
+  expect herd[0].treatments.map(treatment => treatment.line) == [2, 3]
+}
+
 test "a treatment's withholding is never guessed" {
   treatments = """
     7,pen,2025-01-01,2025-01-01,
@@ -192,4 +224,16 @@ test "each kind of event is warned of until its day comes" {
     today => future_warnings(herd, day(today)).size
   )
   expect counts == [4, 3, 2, 1, 1, 0]
+}
+
+test "a warning counts every cow's events, and names the latest" {
+  herd = parse(
+    with_rows(
+      cows: "7,2023-03-01,\n8,2023-03-01,",
+      calvings: "7,2026-01-01\n8,2062-01-01\n8,2026-01-02",
+    )
+  )
+  expect future_warnings(herd, day("2025-12-31")) == [
+    "calvings.csv has 3 events after 2025-12-31, which the lists leave out. The latest is cow 8's, on 2062-01-01",
+  ]
 }

@@ -44,3 +44,8 @@ test "each kind of value is shown, and so is an empty list" {
 
     """
 }
+
+test "a title or a record can't send codes to the terminal" {
+  text = printed("list \"A\u{1b}[2J\" show cow", [Cow { tag: "7\u{1b}[2J", born: 0 }])
+  expect text.contains("1 cow\n") and not text.contains("\u{1b}")
+}
