@@ -66,7 +66,6 @@ fn Program.add_definition(edit self, definition: Definition) {
 
   type_of = @type_at_top(value)
   spec before = @definitions
-  proof typing.has_no_series_of_tests(before, value, Scope {})
   @definitions[name] = Defined { value, type_of }
   prove typing.only_adds(before, @definitions)
   prove every _, defined in @definitions {

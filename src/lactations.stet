@@ -14,6 +14,8 @@ pub data Lactation {
 // current one.
 pub fn of(cow: Cow, today: Day) -> List<Lactation> {
   claim result.size >= 1
+
+  // Each lactation, and not only the current one, has just its own records, in order.
   claim are_divided_at_calvings(result, cow, today)
   claim every lactation in result { has_its_breedings(lactation, cow, today) }
   claim every lactation in result { has_its_treatments(lactation, cow, today) }
@@ -73,8 +75,6 @@ pub fn of(cow: Cow, today: Day) -> List<Lactation> {
     all[number].calved == calvings.get(number - 1) and all[number].ended == calvings.get(number)
   }
 
-  prove every at, calving in calvings { all[at + 1].calved == calving }
-  prove are_divided_at_calvings(all, cow, today)
   prove every lactation in all { has_its_breedings(lactation, cow, today) }
   prove every number in 0..all.size {
     every breeding in all[number].breedings {

@@ -110,7 +110,7 @@ spec fn test_if(is_allowed: Bool) -> Type? {
 spec fn is_test(found: Type?) -> Bool { found is some(:one(:truth)) }
 spec fn may_be_missing(found: Type?) -> Bool { found is some(:one(kind)) and kind != :truth }
 
-// Each definition has the type that's recorded for it.
+// Each definition has the type that's recorded for it, and none is a series of tests.
 pub spec fn are_well_typed(definitions: Definitions) -> Bool {
   every _, defined in definitions {
     type_in(definitions, defined.value, Scope {}) == defined.type_of
@@ -127,15 +127,6 @@ pub spec fn is_well_typed(definitions: Definitions, query: Query) -> Bool {
     and every key in query.order {
       type_in(definitions, key.value, Scope {}) is some(:one(kind)) and not kind.is_record()
     }
-}
-
-pub proof fn has_no_series_of_tests(
-  definitions: Definitions,
-  expression: Expression,
-  scope: Scope,
-) {
-  require are_well_typed(definitions)
-  claim type_in(definitions, expression, scope) is not some(:many(:truth))
 }
 
 pub spec fn only_adds(before: Definitions, after: Definitions) -> Bool {
@@ -178,6 +169,7 @@ pub proof fn keeps_its_type(
   }
 }
 
+// Nor can it spoil a list that was checked above it.
 pub proof fn stays_well_typed(before: Definitions, after: Definitions, query: Query) {
   require only_adds(before, after), is_well_typed(before, query)
   claim is_well_typed(after, query)

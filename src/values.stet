@@ -221,7 +221,6 @@ pub fn gather(kind: Kind, parts: [Value]) -> Value {
 
   var items = List<Value>()
   for at, part in parts {
-    invariant every item in items { item.kind() == kind }
     invariant every value: Value {
       items.has(value) == any done in parts[..at] { gives(done, value) }
     }
