@@ -116,18 +116,42 @@ tests are false and its series are empty. Ask with `calved is missing`, or put i
 
 ## What's proved, and what's tested
 Proved, for any records that have been read and any day:
-- The current lactation's `breedings` has every breeding since she last calved, and no earlier one.
-- `on_hold` is true just when some treatment of hers holds her milk, whenever she calved, and `holds`
-  has each such treatment. So does the current lactation. `milk_clear_on` is never too early for a
-  treatment that has begun.
-- No lactation has a breeding or a treatment from after the day of the lists.
-- The table of allowed arithmetic has just the operations that make sense for dates, durations and
-  counts, and the rule for comparisons refuses any two different types. When `+`, `-` or `*` gives an
-  answer, it's exact and has the table's type. Each built-in name's value has its declared type.
+- **Lactations.** They start and end at just the calvings so far. Each one, earlier or current, has
+  just its own breedings and the treatments that have held its milk, oldest first, and by their lines
+  within a day. No breeding counts twice, no record so far is left out, and no later one is counted.
+- **Holds.** `on_hold` is true just when some treatment of hers holds her milk, whenever she calved,
+  and `holds` has just those treatments. The current lactation has them too. `clear_on` and
+  `milk_clear_on` are neither early nor late for the treatments that have begun.
+- **Names.** Each built-in name has the value that the table above gives it, for the lactation,
+  breeding or treatment that it's read from. A pregnancy check shows only from its date on.
+  (src/meanings.stet)
+- **Operations.** When arithmetic or a function gives an answer, it's exact, and so is a comparison of
+  dates, durations or counts. Joining a field's values into a series leaves out only the missing ones,
+  and puts records oldest first.
 
-Only tested: reading the files, parsing, applying the type rules to a whole query, evaluating it,
-dividing records among earlier lactations, hiding later calvings and pregnancy checks, sorting and
-printing. The tests compare the whole command with a day-by-day model on generated records, run every
-operator on every type of value, and run a herd of 50,000 cows.
+Proved, for any query file that has been parsed:
+- **A misuse is rejected.** A file is accepted only if every part of every definition and list keeps
+  the type rules (src/typing.stet). Those allow just the arithmetic that makes sense for dates,
+  durations and counts, and no comparison of two types. The check of an expression objects to nothing
+  else but its depth.
+- **An accepted query never meets a value of the wrong type,** from its first name to the cells that
+  are printed. Working out an expression can't crash, unless the stack or memory runs out.
+- No record is read until the query file has been accepted. No list is printed once the query file
+  or the records have been refused.
 
-Checked as it runs: a number or a date that goes out of range stops the run, and names the cow.
+The proofs assume what Stet's libraries claim, as for sorting.
+
+Only tested:
+- Reading the files, which includes that no row is dropped in silence, and the warnings.
+- Parsing, each mistake's words and place, and that a whole file with no mistake is accepted.
+- Putting an expression's value together from its parts: `and`, `or`, `not`, `else`, `is missing`,
+  `where`, `let`, and which record each name is read from. Only its type is proved.
+- Comparing texts and tests, and that a dot on a series has each record once.
+- Which cows are in the herd and on each list, sorting and printing.
+
+The tests compare the whole command with a day-by-day model, on generated calvings, breedings,
+pregnancy checks and treatments, with a cow that comes and goes. They also run every operator on every
+type of value, and a herd of 50,000 cows.
+
+Checked as it runs: a number or a date that goes out of range stops the run, and names the cow. The
+depth of an expression, or of a chain of definitions, is limited too.
