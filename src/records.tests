@@ -161,6 +161,18 @@ test "ditto marks in a column of notes can't hide a row" {
     == "treatments:3: a double quote on this line runs on into the rows below"
 }
 
+test "ditto marks can't hide a row that's also mistyped or short" {
+  rows = each(
+    "7,pen,2025-02-01,2025-02-01,4,,\"\n7,pen,3/1/2025,3/1/2025,4,,\"",
+    "7,pen,2025-02-01,2025-02-01,4,,\"\n7,pen,2025-03-01,4,,\"",
+    "7,pen,2025-02-01,2025-02-01,4,\"\n7,pen,2025-03-01,2025-03-01,4,\",Jo",
+    "7,\",2025-2-1,2025-2-1,40,,\n7,\",2025-03-01,2025-03-01,4,,",
+  )
+  treatments = "cow,drug,first_dose,last_dose,withholding_days,notes,vet\n{rows}"
+  expect problems_in(Files { ..with_rows(), treatments })
+    .starts_with("treatments:2: a double quote on this line runs on")
+}
+
 test "a quote in the header can't hide a row" {
   expect problems_in(Files { ..with_rows(), calvings: "cow,date,\"notes\n7,2025-01-01,\"\n" })
     == "calvings:1: a double quote on this line runs on into the rows below"
