@@ -199,29 +199,48 @@ table Note  | cell: Str {
   inches    | `cut 2"`
 }
 
-type Place = Int where 0 <= it <= 2
-type Notes = List<Note> where it.size <= 4
+type Slip = correct | mistyped_date | no_date | no_last_cell
+data Typed { note: Note, slip: Slip }
+type Place = Int where 0 <= it <= 3
+type Rows = List<Typed> where it.size <= 4
 
-test "whatever the notes say, each row is kept or the file is refused" (
-  notes: Notes,
+test "whatever the notes say, and however a row is mistyped, it's kept or the file is refused" (
+  rows: Rows,
   column: Place,
 ) {
-  var calvings = with_note(["cow", "date"], column, "notes")
-  for note in notes {
-    calvings.add(with_note(["7", "2025-01-01"], column, note.cell))
-  }
+  expect_kept_or_refused(rows, column)
+}
 
+// Two quotes have to meet for a row to be swallowed, which a generated file may not have.
+test "each of two rows is kept or the file is refused, for every pair of notes and slips" {
+  first = Typed { note: each(Note.all), slip: each(Slip.all) }
+  for note in Note.all {
+    for slip in Slip.all {
+      for column in 0..=3 {
+        expect_kept_or_refused([first, Typed { note, slip }], column)
+      }
+    }
+  }
+}
+
+fn expect_kept_or_refused(rows: [Typed], column: Place) {
+  var header: List<Str> = ["cow", "date", "vet"]
+  header.insert(column, "notes")
+  calvings = "{header.join(",")}\n{rows.map(row => row.line(column)).join("\n")}"
   herd = parse(Files { ..with_rows(), calvings }) catch _ {
-    expect notes.any(note => note is :ditto | :unclosed | :inches)
+    expect rows.any(row => row.slip != :correct or row.note is :ditto | :unclosed | :inches)
     return
   }
 
-  expect herd[0].calvings.size == notes.size
+  expect herd[0].calvings.size == rows.size
 }
 
-fn with_note(take cells: List<Str>, column: Place, note: Str) -> Text {
-  cells.insert(column, note)
-  "{cells.join(",")}\n"
+fn Typed.line(self, column: Place) -> Text {
+  var cells: List<Str> = ["7", if @slip is :mistyped_date { "1/1/25" } else { "2025-01-01" }, "Jo"]
+  cells.insert(column, @note.cell)
+  if @slip is :no_date { cells.retain(text => text != "2025-01-01") }
+  if @slip is :no_last_cell { cells.truncate(3) }
+  cells.join(",")
 }
 
 test "each kind of event is warned of until its day comes" {
