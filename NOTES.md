@@ -8,6 +8,9 @@
 - **Where do pregnancy checks go?** The spec wants a list of cows due for one, but has no record of
   them, so nobody would ever leave that list. A check's date and result go on its breeding's row.
 - **Where do births go?** A lactation can start at birth, so there's a fourth file, of cows.
+- **May a note have both line breaks and commas?** It can't be told from rows that two stray quotes,
+  such as ditto marks, have swallowed. We refuse it. A warning would let such notes be, but could come
+  with a hold list that's missing a cow.
 
 ## Rules that must always hold
 1. A breeding from an earlier lactation never counts toward this one, and none from this one is lost.
@@ -25,8 +28,7 @@
   are different tags. A tag can't be used for two cows, even if one has left.
 - A calving, a breeding or a first dose is refused if it's before the cow's birth or after she left,
   and so is a calving on the day of her birth.
-- A quoted cell may have several lines. But it's refused if it also has as many commas as a row, and a
-  date on its own between commas or line breaks, since stray quotes have then probably swallowed a row.
+- A quoted cell may have line breaks or commas, but is refused if it has both.
 - If cows.csv has a wrong row, the other files' problems aren't reported until it's mended.
 - Of two breedings or treatments on one day, the one that's lower in its file is the later.
 - Calvings on different days are different calvings, however close they are.

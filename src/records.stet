@@ -73,7 +73,7 @@ fn each_row(file: File, text: Str, add: fn(csv.Reader) fails BadRow) -> List<Pro
   var problems = List<Problem>()
   {
     var reader = csv.named_reader(text, ',')
-    if hides_rows(reader.names) { return [Problem { file, line: 1, message: runaway_quote }] }
+    if may_hide_rows(reader.names) { return [Problem { file, line: 1, message: runaway_quote }] }
 
     reader.rename_columns(name => unicode.name_key(name))
     if file.columns.split(',').first_where(column => not reader.names.has(column)) is some(column) {
@@ -83,7 +83,7 @@ fn each_row(file: File, text: Str, add: fn(csv.Reader) fails BadRow) -> List<Pro
 
     while reader.next() {
       if reader.row.all(cell => cell.is_blank()) { continue }  // Spreadsheets save such rows.
-      if hides_rows(reader.row) {
+      if may_hide_rows(reader.row) {
         problems.push(Problem { file, line: reader.line, message: runaway_quote })
         continue
       }
@@ -99,18 +99,13 @@ fn each_row(file: File, text: Str, add: fn(csv.Reader) fails BadRow) -> List<Pro
   problems
 }
 
-const runaway_quote = "a double quote on this line runs on into the rows below"
-const cell_ends = ascii_set(",\n")
+const runaway_quote = "a double quote on this line runs on into the lines below, and may hide a "
+  + "row. If it's a note, take out its commas or its line breaks"
 
 // Two stray quotes in one column, such as ditto marks, are valid CSV, and all that's between them
-// is one cell. Unlike a note of several lines, it has a whole row's commas, and a date on its own.
-fn hides_rows(row: [Text]) -> Bool {
-  row.any(text => {
-    text.has('\n')
-      and text.count(",") >= row.size - 1
-      and text.split_in(cell_ends).any(part => days.parse(unicode.trim(part)) is not none)
-  })
-}
+// is one cell. The rows in it may be mistyped or short, so all that they're sure to leave there is
+// a line break and a comma.
+fn may_hide_rows(row: [Text]) -> Bool { row.any(text => text.has('\n') and text.has(',')) }
 
 type Herd { by_tag: Map<Text, Cow> = Map() }
 

@@ -157,8 +157,7 @@ test "ditto marks in a column of notes can't hide a row" {
     7,pen,2025-02-01,2025-02-01,4,"
     7,pen,2025-03-01,2025-03-01,4,"
     """
-  expect problems_in(Files { ..with_rows(), treatments })
-    == "treatments:3: a double quote on this line runs on into the rows below"
+  expect problems_in(Files { ..with_rows(), treatments }) == "treatments:3: {runaway_quote}"
 }
 
 test "ditto marks can't hide a row that's also mistyped or short" {
@@ -169,24 +168,27 @@ test "ditto marks can't hide a row that's also mistyped or short" {
     "7,\",2025-2-1,2025-2-1,40,,\n7,\",2025-03-01,2025-03-01,4,,",
   )
   treatments = "cow,drug,first_dose,last_dose,withholding_days,notes,vet\n{rows}"
-  expect problems_in(Files { ..with_rows(), treatments })
-    .starts_with("treatments:2: a double quote on this line runs on")
+  expect problems_in(Files { ..with_rows(), treatments }) == "treatments:2: {runaway_quote}"
 }
 
 test "a quote in the header can't hide a row" {
   expect problems_in(Files { ..with_rows(), calvings: "cow,date,\"notes\n7,2025-01-01,\"\n" })
-    == "calvings:1: a double quote on this line runs on into the rows below"
+    == "calvings:1: {runaway_quote}"
 }
 
 test "a note may have several lines, or commas and dates" {
-  note = each(
-    "hard pull,\nvet came, twice, on 2025-01-02",
-    "seen,\n2025-01-02",
-    "seen, 2025-01-02, 2025-01-03",
-  )
+  note =
+    each("hard pull\nvet came on 2025-01-02", "seen\n2025-01-02", "seen, 2025-01-02, 2025-01-03")
   calvings = "cow,date,notes\n7,2025-01-01,\"{note}\"\n7,2026-01-01,\n"
   expect parse(Files { ..with_rows(), calvings })[0].calvings
     == [day("2025-01-01"), day("2026-01-01")]
+}
+
+test "a note with both a line break and a comma is refused, since it could be a mistyped row" {
+  note = each("hard pull,\nvet came, twice, on 2025-01-02", "seen,\n2025-01-02")
+  expect problems_in(Files { ..with_rows(), calvings: "cow,date,notes\n7,2025-01-01,\"{note}\"\n" })
+    == "calvings:2: a double quote on this line runs on into the lines below, and may hide a row. "
+      + "If it's a note, take out its commas or its line breaks"
 }
 
 table Note  | cell: Str {
