@@ -63,3 +63,13 @@ expect mistake_in("let x = a is 3") == "3: expected `missing`, but found `3`"
 expect mistake_in("let x = mean(a)") == "mean: this isn't a function"
 expect mistake_in("let x = 9223372036854775807 weeks").ends_with("this number is too large")
 expect mistake_in("let x = {each("(", "not ").repeat(5000)}").ends_with("nested too deeply")
+
+// Whoever writes 1,000 or 1.5 or 6/1 means one value.
+test "digits with a mark between them are one value or a mistake, unless it's an operator" {
+  mark = Char(u8(each(33..=126)))
+  digits = "{each("1", "12", "2027")}{mark}{each("5", "50", "000", "000{mark}000")}"
+  statements = parse("list \"A\" show {digits}") catch _ { return }
+  [:query(query)] = statements else panic("that's one list")
+  expect query.columns.size == 1
+  expect query.columns[0].value.form is :count(_) or mark is '+' | '*' | '<' | '=' | '>'
+}
