@@ -36,6 +36,7 @@
 - A dot on a series leaves out missing values, and has each record once. The sum of nothing is zero.
 - A query file is checked whole, even with `--list`, and one mistake is reported at a time. It needs at
   least one list, and no two may have the same title.
+- A number with a comma in it, such as 1,000, is a mistake. Two numbers are written as `1, 2`.
 - A `let` has to come above its uses, and can't reuse a name.
 - To protect the stack, an expression is refused if it nests about 200 deep or chains about 1,000
   operators, and a run stops if definitions lead through about 2,000 levels.

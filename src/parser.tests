@@ -59,6 +59,7 @@ expect mistake_in("let x = (1 let") == "let: expected `)`, but found `let`"
 expect mistake_in("let x = 1 < a < 3") == "<: comparisons can't be chained"
 expect mistake_in("let x = 15 months") == "months: a duration is in days or weeks"
 expect mistake_in("list \"A\" show 1,000 days - age") == "1,000: a number can't have commas"
+expect mistake_in("list \"A\" show 1, 2,age") == ""
 expect mistake_in("let x = a is 3") == "3: expected `missing`, but found `3`"
 expect mistake_in("let x = mean(a)") == "mean: this isn't a function"
 expect mistake_in("let x = 9223372036854775807 weeks").ends_with("this number is too large")

@@ -80,6 +80,16 @@ fn number_or_date(edit input: scan.Scanner) -> TokenForm {
     fail mistake_since(start, input, "numbers have to be whole")
   }
 
+  // Otherwise `show 1,000 days` would be two columns.
+  if input.rest.bytes is [',', next, ..] and next.is_digit() {
+    _ = input.eat(",")
+    input.skip_while(digits)
+    fail Mistake {
+      ..mistake_since(start, input, "a number can't have commas"),
+      hint: "Write 1000 for a thousand. Between two values, put a space after the comma.",
+    }
+  }
+
   :number(number.to_int() else fail mistake_since(start, input, "this number is too large"))
 }
 
