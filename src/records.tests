@@ -61,6 +61,11 @@ test "a file may be as a spreadsheet saves it" {
   expect parse(Files { ..with_rows(), cows }) == [Cow { tag: "7", born: day("2023-03-01") }]
 }
 
+test "other columns are ignored, even if two have the same name" {
+  calvings = "cow,initials,date,{each("initials", "Initials")}\n7,JB,2025-01-01,MK"
+  expect parse(Files { ..with_rows(), calvings })[0].calvings == [day("2025-01-01")]
+}
+
 test "a file without its columns is refused, even if it's empty" {
   expect problems_in(Files { ..with_rows(), calvings: each("", "cow,day\n") })
     .starts_with("calvings:1: there's no")
