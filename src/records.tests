@@ -66,6 +66,33 @@ test "other columns are ignored, even if two have the same name" {
   expect parse(Files { ..with_rows(), calvings })[0].calvings == [day("2025-01-01")]
 }
 
+table Heading | cell: Str {
+  blank       | ""
+  notes       | "notes"
+  capitals    | " NOTES"
+  others_own  | "drug"
+  own         | "date"
+  own_again   | "Cow "
+}
+
+test "a column that's added changes nothing, unless it's one of the file's own" (
+  added: List<(Heading, u8)>,
+) {
+  var header: List<Str> = ["cow", "date"], row: List<Str> = ["7", "2025-01-01"]
+  for (heading, place) in added {
+    at = Int(place) % (header.size + 1)
+    header.insert(at, heading.cell)
+    row.insert(at, "2026-02-02")
+  }
+
+  files = Files { ..with_rows(), calvings: "{header.join(",")}\n{row.join(",")}" }
+  if added.any(column => column.0 is :own | :own_again) {
+    expect problems_in(files).starts_with("calvings:1: two columns")
+  } else {
+    expect parse(files) == parse(with_rows(calvings: "7,2025-01-01"))
+  }
+}
+
 test "a file without its columns is refused, even if it's empty" {
   expect problems_in(Files { ..with_rows(), calvings: each("", "cow,day\n") })
     .starts_with("calvings:1: there's no")
