@@ -23,7 +23,8 @@
 5. A day's lists count only what had happened by that day.
 
 ## Other rules
-- All four files have to exist, with all their columns, even if they have no rows.
+- All four files have to exist, with each of their columns once, even if they have no rows.
+- A row needs as many cells as the header, unless they're all blank.
 - Tags and titles are matched without regard to case, and spaces around a cell are dropped. 7 and 007
   are different tags. A tag can't be used for two cows, even if one has left.
 - A calving, a breeding or a first dose is refused if it's before the cow's birth or after she left,

@@ -69,26 +69,22 @@ fn event_days(cow: Cow, file: File) -> List<Day> {
   }
 }
 
-fn each_row(file: File, text: Str, add: fn(csv.Reader) fails BadRow) -> List<Problem> {
+type Row { line: Int, columns: [Text], cells: [Text] } where cells.size == columns.size
+
+fn each_row(file: File, text: Str, add: fn(Row) fails BadRow) -> List<Problem> {
   var problems = List<Problem>()
   {
-    var reader = csv.named_reader(text, ',')
-    if may_hide_rows(reader.names) { return [Problem { file, line: 1, message: runaway_quote }] }
-
-    reader.rename_columns(name => unicode.name_key(name))
-    if file.columns.split(',').first_where(column => not reader.names.has(column)) is some(column) {
-      message = "there's no `{column}` column. The first row needs {file.columns}"
-      return [Problem { file, line: 1, message }]
+    // A named reader would refuse two columns with one name, even if neither is used.
+    var reader = csv.reader(text, ',')
+    _ = reader.next()
+    columns = columns_of(file, reader.row) catch e {
+      return [Problem { file, line: 1, message: e.message }]
     }
 
     while reader.next() {
       if reader.row.all(cell => cell.is_blank()) { continue }  // Spreadsheets save such rows.
-      if may_hide_rows(reader.row) {
-        problems.push(Problem { file, line: reader.line, message: runaway_quote })
-        continue
-      }
 
-      add(reader) catch e {
+      add(row_of(reader, columns)) catch e {
         problems.push(Problem { file, line: reader.line, message: e.message })
       }
     }
@@ -97,6 +93,32 @@ fn each_row(file: File, text: Str, add: fn(csv.Reader) fails BadRow) -> List<Pro
   }
 
   problems
+}
+
+// Returns the names in the header, which has each of the file's own columns once.
+fn columns_of(file: File, header: [Text]) -> List<Text> {
+  if may_hide_rows(header) { fail BadRow { message: runaway_quote } }
+
+  names = header.map(name => unicode.name_key(name))
+  for column in file.columns.split(',') {
+    found = names.count(name => name == column)
+    if found > 1 { fail BadRow { message: "two columns are named `{column}`" } }
+    if found == 0 {
+      fail BadRow { message: "there's no `{column}` column. The first row needs {file.columns}" }
+    }
+  }
+
+  names
+}
+
+fn row_of(reader: csv.Reader, columns: [Text]) -> Row {
+  if may_hide_rows(reader.row) { fail BadRow { message: runaway_quote } }
+  if reader.row.size != columns.size {
+    cells = reader.row.size.with_noun("cell", "cells")
+    fail BadRow { message: "this row has {cells}, but the first row has {columns.size}" }
+  }
+
+  Row { line: reader.line, columns, cells: reader.row }
 }
 
 const runaway_quote = "a double quote on this line runs on into the lines below, and may hide a "
@@ -109,7 +131,7 @@ fn may_hide_rows(row: [Text]) -> Bool { row.any(text => text.has('\n') and text.
 
 type Herd { by_tag: Map<Text, Cow> = Map() }
 
-fn Herd.add_cow(edit self, row: csv.Reader) {
+fn Herd.add_cow(edit self, row: Row) {
   tag = required(row, "cow")
   key = unicode.name_key(tag)
   if @by_tag.has(key) { fail BadRow { message: "cow {tag} is listed twice" } }
@@ -121,7 +143,7 @@ fn Herd.add_cow(edit self, row: csv.Reader) {
   @by_tag[key] = Cow { tag, born, left }
 }
 
-fn Herd.add_calving(edit self, row: csv.Reader) {
+fn Herd.add_calving(edit self, row: Row) {
   edit cow = @cow_of(row)
   day = date_in_life(row, "date", cow)
   if day == cow.born {
@@ -131,7 +153,7 @@ fn Herd.add_calving(edit self, row: csv.Reader) {
   cow.calvings.push(day)
 }
 
-fn Herd.add_breeding(edit self, row: csv.Reader) {
+fn Herd.add_breeding(edit self, row: Row) {
   edit cow = @cow_of(row)
   day = date_in_life(row, "date", cow)
   pregnancy_check = pregnancy_check_of(row, day)
@@ -143,7 +165,7 @@ fn Herd.add_breeding(edit self, row: csv.Reader) {
   })
 }
 
-fn pregnancy_check_of(row: csv.Reader, bred: Day) -> PregnancyCheck? {
+fn pregnancy_check_of(row: Row, bred: Day) -> PregnancyCheck? {
   if cell(row, "checked") is none and cell(row, "result") is none { return none }
 
   checked = date(row, "checked")
@@ -155,7 +177,7 @@ fn pregnancy_check_of(row: csv.Reader, bred: Day) -> PregnancyCheck? {
   PregnancyCheck { date: checked, finding }
 }
 
-fn Herd.add_treatment(edit self, row: csv.Reader) {
+fn Herd.add_treatment(edit self, row: Row) {
   edit cow = @cow_of(row)
   drug = required(row, "drug")
   first_dose = date_in_life(row, "first_dose", cow)
@@ -176,13 +198,13 @@ fn Herd.add_treatment(edit self, row: csv.Reader) {
   cow.treatments.push(Treatment { line: row.line, drug, first_dose, last_dose, withholding })
 }
 
-fn Herd.cow_of(self, row: csv.Reader) -> edit Cow fails BadRow {
+fn Herd.cow_of(self, row: Row) -> edit Cow fails BadRow {
   tag = required(row, "cow")
   @by_tag.get(unicode.name_key(tag)) else fail BadRow { message: "cow {tag} isn't in cows.csv" }
 }
 
 // A record from outside a cow's time in the herd probably has another cow's tag, or a wrong year.
-fn date_in_life(row: csv.Reader, column: Str, cow: Cow) -> Day {
+fn date_in_life(row: Row, column: Str, cow: Cow) -> Day {
   day = date(row, column)
   if day < cow.born {
     fail BadRow {
@@ -197,22 +219,24 @@ fn date_in_life(row: csv.Reader, column: Str, cow: Cow) -> Day {
   day
 }
 
-fn optional_date(row: csv.Reader, column: Str) -> Day? {
+fn optional_date(row: Row, column: Str) -> Day? {
   if cell(row, column) is none { none } else { date(row, column) }
 }
 
-fn date(row: csv.Reader, column: Str) -> Day {
+fn date(row: Row, column: Str) -> Day {
   text = required(row, column)
   days.parse(text)
     else fail BadRow { message: "`{column}` is \"{text}\", but has to be a date, as YYYY-MM-DD" }
 }
 
-fn required(row: csv.Reader, column: Str) -> Text {
+fn required(row: Row, column: Str) -> Text {
   cell(row, column) else fail BadRow { message: "`{column}` is blank" }
 }
 
 // Returns none for a blank cell.
-fn cell(row: csv.Reader, column: Str) -> Text? {
-  text = unicode.trim(row.get(column) else panic("the header has each of the file's columns"))
+fn cell(row: Row, column: Str) -> Text? {
+  at = row.columns.find_where(name => name == column)
+    else panic("the header has each of the file's columns")
+  text = unicode.trim(row.cells[at])
   if text.is_empty() { none } else { text }
 }

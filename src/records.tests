@@ -181,6 +181,13 @@ test "a row that's cut short is refused" {
     .starts_with("treatments:2: ")
 }
 
+test "each row with too few or too many cells is reported" {
+  expect problems_in(with_rows(calvings: "7\n \n7,2025-01-01,twins\n7,2026-01-01")) == """
+    calvings:2: this row has 1 cell, but the first row has 2
+    calvings:4: this row has 3 cells, but the first row has 2
+    """
+}
+
 // To CSV, these are one row with a note of two lines. The second treatment used to vanish.
 test "ditto marks in a column of notes can't hide a row" {
   treatments = """
