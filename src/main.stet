@@ -58,6 +58,9 @@ fn perform(command: Command) {
       and report.lists never failed
   }
 
+  // And there's no other way to print.
+  claim never uses Console except [io.with_stdout]
+
   (:run(file, _, _) | :check(file)) = command
   text = read_text(file.path())
   output = match command {
