@@ -309,3 +309,8 @@ test "a warning counts every cow's events, and names the latest" {
     "calvings.csv has 3 events after 2025-12-31, which the lists leave out. The latest is cow 8's, on 2062-01-01",
   ]
 }
+
+test "a cow that has left is warned of too" {
+  herd = parse(with_rows(breedings: "7,2027-05-01,,2072-06-01,open"))
+  expect future_warnings(herd, day("2027-07-01")).size == 1
+}
