@@ -11,6 +11,12 @@
 - **May a note have both line breaks and commas?** It can't be told from rows that two stray quotes,
   such as ditto marks, have swallowed. We refuse it. A warning would let such notes be, but could come
   with a hold list that's missing a cow.
+- **Must a file end with a line break?** We don't ask for one, since editors often leave it off. So a
+  file that's cut short goes unnoticed if what's left is valid, as when a last `49` days becomes `4`.
+- **Are twins born either side of midnight one calving?** We count two, so `previous` is then a
+  lactation of one day. The alternative is to refuse calvings that are too close to be real.
+- **Where does a second pregnancy check go?** A breeding has room for one. Overwriting it changes the
+  lists of earlier days, and repeating the row counts as another breeding. Checks could have a file.
 
 ## Rules that must always hold
 1. A breeding from an earlier lactation never counts toward this one, and none from this one is lost.
@@ -35,6 +41,9 @@
 - Calvings on different days are different calvings, however close they are.
 - Text sorts without regard to case, and digits at its end sort as a number: 9, 10, B9, B10.
 - A dot on a series leaves out missing values, and has each record once. The sum of nothing is zero.
+- A dot on `lactations` joins each one's values as they are. So after `let drugs = treatments.drug`,
+  `lactations.drugs` has a treatment that carried over twice, and `lactations.treatments.drug` once.
+- A record file can't be a link that leads out of its folder, though the folder may be a link.
 - A query file is checked whole, even with `--list`, and one mistake is reported at a time. It needs at
   least one list, and no two may have the same title.
 - A number with a comma in it, such as 1,000, is a mistake. Two numbers are written as `1, 2`.

@@ -147,7 +147,7 @@ Only tested:
 - Putting an expression's value together from its parts: `and`, `or`, `not`, `else`, `is missing`,
   `where`, `let`, and which record each name is read from. Only its type is proved.
 - Comparing texts and tests, and that a dot on a series has each record once.
-- Which cows are in the herd and on each list, sorting and printing.
+- Which day it is, which cows are in the herd and on each list, sorting and printing.
 
 The tests compare the whole command with a day-by-day model, on generated calvings, breedings,
 pregnancy checks and treatments, with a cow that comes and goes. They also run every operator on every

@@ -188,7 +188,7 @@ test "each row with too few or too many cells is reported" {
     """
 }
 
-// To CSV, these are one row with a note of two lines. The second treatment used to vanish.
+// To CSV, these are one row with a note of two lines.
 test "ditto marks in a column of notes can't hide a row" {
   treatments = """
     cow,drug,first_dose,last_dose,withholding_days,notes
