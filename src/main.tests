@@ -77,6 +77,16 @@ test "a mistake in any list is pointed out before the records are read" with sce
   })
 }
 
+test "a comment can't swallow the line below it" with scenarios {
+  with_example(() => {
+    ending = each("\r", "\u{2028}")
+    write_file("q", "list \"OK for the tank\" # not held{ending}  where not on_hold{ending}")
+    result = run_command(each("check q", "run q farm --on 2027-01-06"))
+    expect result.exit_code == 1 and result.stdout == ""
+    expect result.stderr.starts_with("q:1:34: ")
+  })
+}
+
 test "a wrong row or a missing file gives no lists" with scenarios {
   with_example(() => {
     write_file("farm/treatments.csv", concat([
