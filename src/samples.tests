@@ -10,3 +10,13 @@ pub fn treated(first_dose: Day, last_dose: Day, withholding: Size) -> Treatment 
 }
 
 pub fn bred(date: Day) -> Breeding { Breeding { line: 2, date } }
+
+// Each way in which an editor may end a line.
+pub table Ending      | text: Str {
+  lf                  | "\n"
+  cr_lf               | "\r\n"
+  cr                  | "\r"
+  next_line           | "\u{85}"
+  line_separator      | "\u{2028}"
+  paragraph_separator | "\u{2029}"
+}

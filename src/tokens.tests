@@ -1,4 +1,4 @@
-import ./samples { day }
+import ./samples { Ending, day }
 
 // Returns the message, and the text that it points at.
 fn mistake_in(text: Str) -> Text {
@@ -26,6 +26,35 @@ expect mistake_in("2027-02-29") == "2027-02-29: this isn't a date"
 expect mistake_in("a \"b\nc\"") == "\"b: this quote isn't closed"
 expect mistake_in("a “b”") == "“: this character means nothing in a query"
 expect mistake_in("9223372036854775808") == "9223372036854775808: this number is too large"
+
+table Line  | text: Str     | token_count: Int {
+  blank     | " "           | 0
+  comment   | "# é"         | 0
+  words     | "not on_hold" | 2
+  commented | "a # \"b"     | 1
+  quoted    | "\"é # x\""   | 1
+}
+
+test "every line is read, or else the first that doesn't end with LF or CR LF is a mistake" (
+  lines: List<(Line, Ending)>,
+) {
+  var text = "", token_count = 0, first_wrong: Span? = none
+  for (line, ending) in lines {
+    start = text.size + line.text.size
+    text.add("{line.text}{ending.text}")
+    token_count += line.token_count
+    if first_wrong is none and ending is not :lf | :cr_lf {
+      first_wrong = Span { start, end: text.size }
+    }
+
+    tokens = split(text) catch e {
+      expect first_wrong == e.span
+      continue
+    }
+
+    expect first_wrong is none and tokens.size == token_count + 1
+  }
+}
 
 test "any text gives tokens, or a mistake that can be shown" (text: Text) {
   tokens = split(text) catch e {
