@@ -27,6 +27,7 @@
 4. A record is never dropped in silence. If a file is missing or a row is wrong, I'm told where, and
    get no lists at all.
 5. A day's lists count only what had happened by that day.
+6. No line of a query is lost in silence because of how the line before it ends.
 
 ## Other rules
 - All four files have to exist, with each of their columns once, even if they have no rows.

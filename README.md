@@ -51,7 +51,9 @@ Events after the day of the lists are left out, with a warning in case a date is
   For just those that began in this one, write `treatments where first_dose >= started`.
 
 ## Queries
-A file has lists and definitions. Line breaks don't matter, and `#` starts a comment.
+A file has lists and definitions. They may be spread over lines as you like, and `#` starts a comment
+that runs to the end of its line. Lines end with LF or CR LF. Any other line break (a CR alone, U+0085,
+U+2028 or U+2029) is a mistake, even in a comment or in quotes.
 
     let pregnant = last(breedings).found_pregnant
 

@@ -87,6 +87,20 @@ test "a comment can't swallow the line below it" with scenarios {
   })
 }
 
+test "a line break that can't be seen is pointed out" with scenarios {
+  stderr = """
+    q:2:34: this line break is U+2028, but has to be LF or CR LF
+      | list "OK for the tank" # not held\u{fffd}  where not on_hold
+      |                                  ^
+      Take it out, or save the file with Unix or Windows line endings.
+
+    """
+  with_example(() => {
+    write_file("q", "# Morning\nlist \"OK for the tank\" # not held\u{2028}  where not on_hold\n")
+    expect run_command("check q") == CommandResult { exit_code: 1, stderr }
+  })
+}
+
 test "a wrong row or a missing file gives no lists" with scenarios {
   with_example(() => {
     write_file("farm/treatments.csv", concat([

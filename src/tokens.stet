@@ -1,6 +1,8 @@
 // Splits a query file into tokens. Line breaks mean nothing, and # starts a comment.
 import scan
+import unicode
 import ./days { Day }
+import ./line_breaks
 import ./source { Mistake, Span }
 
 pub data Token { form: TokenForm, span: Span }
@@ -17,6 +19,8 @@ const symbols: List<Text> = ["<=", ">=", "!=", "<", ">", "=", "+", "-", "*", "("
 
 // The last token is always :end.
 pub fn split(text: Str) -> List<Token> {
+  refuse_other_line_breaks(text)
+
   var input = scan.new(text, scan.Comments { line: "#" }), tokens = List<Token>()
   _ = input.eat("\u{feff}")
   while input.skip_to_token() is not none {
@@ -29,6 +33,20 @@ pub fn split(text: Str) -> List<Token> {
   end = tokens.last()?.span.end else input.offset()
   tokens.push(Token { form: :end, span: Span { start: end, end } })
   tokens
+}
+
+// A comment only ends at an LF, so after any other line break it would swallow the next line.
+fn refuse_other_line_breaks(text: Str) {
+  for (start, c) in unicode.char_indices(text) {
+    end = start + c.utf8_size()
+    if line_breaks.is_unicode_break(c) or (c == '\r' and text.get(end) != '\n') {
+      fail Mistake {
+        span: Span { start, end },
+        message: line_breaks.complaint(c),
+        hint: "Take it out, or save the file with Unix or Windows line endings.",
+      }
+    }
+  }
 }
 
 fn next_form(edit input: scan.Scanner) -> TokenForm {

@@ -27,6 +27,13 @@ expect mistake_in("a \"b\nc\"") == "\"b: this quote isn't closed"
 expect mistake_in("a “b”") == "“: this character means nothing in a query"
 expect mistake_in("9223372036854775808") == "9223372036854775808: this number is too large"
 
+test "another line break is named, even in quotes or just before a right one" {
+  expect mistake_in(each("\"a\rb\"", "a\r\r\n"))
+    == "\r: this line break is a CR alone, but has to be LF or CR LF"
+  expect mistake_in(each("\"a\u{85}b\"", "a\u{85}\n"))
+    == "\u{85}: this line break is U+0085, but has to be LF or CR LF"
+}
+
 table Line  | text: Str     | token_count: Int {
   blank     | " "           | 0
   comment   | "# é"         | 0
