@@ -215,6 +215,12 @@ test "a quote in the header can't hide a row" {
     == "calvings:1: {runaway_quote}"
 }
 
+test "ditto marks can't hide a row that follows a CR alone" {
+  treatments = "cow,drug,first_dose,last_dose,withholding_days,note\n"
+    + "7,dry cow tube,2026-11-25,2026-11-25,49,\"\r7,mastitis tube,2027-01-04,2027-01-06,3,\"\n"
+  expect problems_in(Files { ..with_rows(), treatments }) == "treatments:2: {runaway_quote}"
+}
+
 test "a note may have several lines, or commas and dates" {
   note =
     each("hard pull\nvet came on 2025-01-02", "seen\n2025-01-02", "seen, 2025-01-02, 2025-01-03")
