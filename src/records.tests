@@ -1,4 +1,4 @@
-import ./samples { day }
+import ./samples { Ending, day }
 
 fn with_rows(
   cows: Str = "7,2023-03-01,2027-06-01",
@@ -288,6 +288,62 @@ fn Typed.line(self, column: Place) -> Text {
   if @slip is :no_date { cells.retain(text => text != "2025-01-01") }
   if @slip is :no_last_cell { cells.truncate(3) }
   cells.join(",")
+}
+
+table two_rows(file: File) -> (Str, Str) {
+  :cows       => ("7,2023-03-01,", "8,2023-03-01,")
+  :calvings   => ("7,2025-01-01", "7,2026-01-01")
+  :breedings  => ("7,2025-01-01,,,", "7,2026-01-01,,,")
+  :treatments => ("7,pen,2025-01-01,2025-01-01,4", "7,pen,2026-01-01,2026-01-01,4")
+}
+
+type Layout = notes_first | notes_last | short_rows
+
+test "however the lines of any file end, each row is kept or the file is refused" {
+  set_time_limit(120s)
+
+  file = each(File.all)
+  layout = each(Layout.all)
+  endings = [each(Ending.all), each(Ending.all), Ending.lf]
+  notes = [Note.plain, :quoted, :ditto]
+  for heading in notes {
+    for first in notes {
+      for second in notes {
+        expect_both_rows_or_refusal(file, layout, [heading, first, second], endings)
+      }
+    }
+  }
+}
+
+// The header and the two rows each have a note and an ending.
+fn expect_both_rows_or_refusal(file: File, layout: Layout, notes: [Note], endings: [Ending]) {
+  (first, second) = two_rows(file)
+
+  // Two short rows that are read as one have just as many cells as this header.
+  unused = if layout is :short_rows { file.columns.split(',').count() } else { 0 }
+  lines: List<Text> = [file.columns + ",unused".repeat(unused), first, second]
+  var text = ""
+  for at, line in lines {
+    note = notes[at].cell
+    text.add(if layout is :notes_first { "{note},{line}" } else { "{line},{note}" })
+    text.add(endings[at].text)
+  }
+
+  files = match file {
+    :cows => Files { ..with_rows(), cows: text }
+    :calvings => Files { ..with_rows(), calvings: text }
+    :breedings => Files { ..with_rows(), breedings: text }
+    :treatments => Files { ..with_rows(), treatments: text }
+  }
+
+  herd = parse(files) catch _ {
+    expect layout is :short_rows
+      or notes.has(:ditto)
+      or endings.any(ending => ending is not :lf | :cr_lf)
+    return
+  }
+
+  expect herd.sum(cow => event_days(cow, file).size) == 2
 }
 
 test "each kind of event is warned of until its day comes" {
