@@ -27,7 +27,8 @@
 4. A record is never dropped in silence. If a file is missing or a row is wrong, I'm told where, and
    get no lists at all.
 5. A day's lists count only what had happened by that day.
-6. No line of a query is lost in silence because of how the line before it ends.
+6. No line of a query and no row of my records is lost in silence because of how the line before it
+   ends.
 
 ## Other rules
 - All four files have to exist, with each of their columns once, even if they have no rows.
@@ -36,7 +37,9 @@
   are different tags. A tag can't be used for two cows, even if one has left.
 - A calving, a breeding or a first dose is refused if it's before the cow's birth or after she left,
   and so is a calving on the day of her birth.
-- A quoted cell may have line breaks or commas, but is refused if it has both.
+- A quoted cell may have line breaks or commas, but is refused if it has both, even in a header. A CR
+  alone, U+0085, U+2028 and U+2029 count as line breaks.
+- Outside quotes, a CR alone is refused. So are the other three, if a comma follows in their row.
 - If cows.csv has a wrong row, the other files' problems aren't reported until it's mended.
 - Of two breedings or treatments on one day, the one that's lower in its file is the later.
 - Calvings on different days are different calvings, however close they are.

@@ -30,7 +30,7 @@ output was lost. It never changes a file.
 
 ## Records
 The folder has four CSV files in UTF-8, each with a header row. Rows and columns may be in any order,
-and other columns are ignored. Dates are written as 2027-01-06.
+and other columns are ignored. Lines end with LF or CR LF. Dates are written as 2027-01-06.
 
 | File | Columns | May be blank |
 |-|-|-|

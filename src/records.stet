@@ -4,6 +4,7 @@ import csv
 import unicode
 import ./cows { Breeding, Cow, Finding, PregnancyCheck }
 import ./days { Day, last_day }
+import ./line_breaks
 import ./treatments { Treatment }
 
 pub table File | columns: Str {
@@ -73,16 +74,26 @@ type Row { line: Int, columns: [Text], cells: [Text] } where cells.size == colum
 
 fn each_row(file: File, text: Str, add: fn(Row) fails BadRow) -> List<Problem> {
   var problems = List<Problem>()
+  joins = joining_breaks(text)
   {
     // A named reader would refuse two columns with one name, even if neither is used.
     var reader = csv.reader(text, ',')
     _ = reader.next()
+    if joins.get(reader.line) is some(c) {
+      return [Problem { file, line: reader.line, message: line_breaks.complaint(c) }]
+    }
+
     columns = columns_of(file, reader.row) catch e {
       return [Problem { file, line: 1, message: e.message }]
     }
 
     while reader.next() {
       if reader.row.all(cell => cell.is_blank()) { continue }  // Spreadsheets save such rows.
+
+      if joins.get(reader.line) is some(c) {
+        problems.push(Problem { file, line: reader.line, message: line_breaks.complaint(c) })
+        continue
+      }
 
       add(row_of(reader, columns)) catch e {
         problems.push(Problem { file, line: reader.line, message: e.message })
@@ -127,7 +138,35 @@ const runaway_quote = "a double quote on this line runs on into the lines below,
 // Two stray quotes in one column, such as ditto marks, are valid CSV, and all that's between them
 // is one cell. The rows in it may be mistyped or short, so all that they're sure to leave there is
 // a line break and a comma.
-fn may_hide_rows(row: [Text]) -> Bool { row.any(text => text.has('\n') and text.has(',')) }
+fn may_hide_rows(row: [Text]) -> Bool {
+  row.any(text => text.has(',') and text.chars.any(c => line_breaks.is_break(c)))
+}
+
+// Outside quotes, the reader refuses a CR alone, but takes a Unicode line break for part of a cell.
+// If a comma follows, that may have joined two rows, or a whole file to its header. Returns such a
+// break for each row that has one, by the line on which the row starts.
+fn joining_breaks(text: Str) -> Map<Int, Char> {
+  var by_line = Map<Int, Char>()
+  if text.is_ascii() { return by_line }  // Most files are, and that's much quicker to find out.
+
+  var line = 1, row_line = 1, is_quoted = false, last_break: Char? = none
+  for c in text.chars {
+    if c == '\n' { line += 1 }
+    if c == '"' { is_quoted = not is_quoted }
+    if is_quoted { continue }
+
+    if c == '\n' {
+      row_line = line
+      last_break = none
+    } else if line_breaks.is_unicode_break(c) {
+      last_break = c
+    } else if c == ',' and last_break is some(found) {
+      by_line[row_line] = found
+    }
+  }
+
+  by_line
+}
 
 type Herd { by_tag: Map<Text, Cow> = Map() }
 

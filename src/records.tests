@@ -221,6 +221,27 @@ test "ditto marks can't hide a row that follows a CR alone" {
   expect problems_in(Files { ..with_rows(), treatments }) == "treatments:2: {runaway_quote}"
 }
 
+test "a file whose lines end with U+2028 isn't taken for a header with no rows" {
+  calvings = "{each("", "\u{feff}")}cow,date,notes\u{2028}7,2025-01-01,twins\u{2028}"
+  expect problems_in(Files { ..with_rows(), calvings })
+    == "calvings:1: this line break is U+2028, but has to be LF or CR LF"
+}
+
+test "rows that a Unicode line break joins are reported with their line, and so are later ones" {
+  calvings = "\ncow,date,notes,vet\r\n\r\n7,2024-01-01,\"a\rb\nc\",Jo\n"
+    + "7,2025-01-01,sore\u{85}7,2026-01-01\n7,,,\n"
+  expect problems_in(Files { ..with_rows(), calvings }) == """
+    calvings:6: this line break is U+0085, but has to be LF or CR LF
+    calvings:7: `date` is blank
+    """
+}
+
+test "a line break that can't hide a row may be in a note" {
+  cells = each("\"a\rb\",Jo", "\"a\u{2028}b\",Jo", "\"a\"\"\u{85}b\",Jo", "\"a, b\",Jo\u{2029}Al")
+  calvings = "cow,date,notes,vet\n7,2025-01-01,{cells}\n7,2026-01-01,,\n"
+  expect parse(Files { ..with_rows(), calvings })[0].calvings.size == 2
+}
+
 test "a note may have several lines, or commas and dates" {
   note =
     each("hard pull\nvet came on 2025-01-02", "seen\n2025-01-02", "seen, 2025-01-02, 2025-01-03")
