@@ -1,24 +1,21 @@
 // Compares the whole command with a herder who keeps a chalkboard for each cow, and updates it day
 // by day. The model uses none of the program's code.
+import time
 import server/scenarios { run_command }
 import ./main
 
-// With few cows and few days, events often coincide.
 type Tag = Int where 1 <= it <= 3
-type January = Int where 2 <= it <= 12
-type Few = Int where 0 <= it <= 4
 
-type Event = calving | breeding(Check?) | treatment(more_doses: Few, withholding: Few)
-data Check { days_later: Few, is_pregnant: Bool }
-data Entry { tag: Tag, day: January, event: Event }
+// Day 1 is January 1, 2027.
+type Event = calving | breeding(Check?) | treatment(more_doses: Int, withholding: Int)
+data Check { days_later: Int, is_pregnant: Bool }
+data Entry { tag: Tag, day: Int, event: Event }
 
 // Cows 1 and 2 are there from January 1 on. Cow 3 is born later, and may leave.
 data Stay { born: Int, left: Int? }
-data Visit { born: January, more_days: January? }
 
-fn stay_of(tag: Tag, visit: Visit) -> Stay {
-  if tag < 3 { return Stay { born: 1, left: none } }
-  Stay { born: visit.born, left: visit.more_days.map(days => visit.born + days - 2) }
+fn stay_of(tag: Tag, visit: Stay) -> Stay {
+  if tag < 3 { Stay { born: 1, left: none } } else { visit }
 }
 
 fn Stay.includes(self, day: Int) -> Bool { @born <= day and day <= (@left else day) }
@@ -36,7 +33,7 @@ data Chalkboard {
   treatments_last_time: List<Hold> = [],
 }
 
-fn chalkboard(diary: [Entry], tag: Tag, today: January) -> Chalkboard {
+fn chalkboard(diary: [Entry], tag: Tag, today: Int) -> Chalkboard {
   var board = Chalkboard {}
   for day in 1..=today {
     for edit hold in board.holds { hold.days_to_dump -= 1 }
@@ -91,7 +88,7 @@ const queries = """
   """
 
 // Returns what follows her tag on each list, or none for a list that she isn't on.
-fn cells(board: Chalkboard, born: Int, today: January) -> List<(Text, Text?)> {
+fn cells(board: Chalkboard, born: Int, today: Int) -> List<(Text, Text?)> {
   clear_on = board.holds.map(hold => hold.days_to_dump).max().map(longest => date(today + longest))
   counts =
     "{board.calvings} {board.services.size} {board.services_last_time.size} {board.treatments.size}"
@@ -123,10 +120,12 @@ fn series(items: [Text]) -> Text {
   if items.is_empty() { "-" } else { items.join(", ") }
 }
 
-fn date(day: Int) -> Text { "2027-01-{day.zero_pad(2)}" }
+const day_zero = 20_818  // 2026-12-31
+
+fn date(day: Int) -> Text { time.Date.from_day_number(day_zero + day).text() }
 
 // Returns the lines of the lists, without their headings or their alignment.
-fn expected_lines(diary: [Entry], visit: Visit, today: January) -> List<Text> {
+fn expected_lines(diary: [Entry], visit: Stay, today: Int) -> List<Text> {
   var rows = Map<Text, List<Text>>(), herd_size = 0
   for tag in 1..=3 {
     stay = stay_of(tag, visit)
@@ -147,7 +146,7 @@ fn expected_lines(diary: [Entry], visit: Visit, today: January) -> List<Text> {
   lines
 }
 
-fn printed_lines(diary: [Entry], visit: Visit, today: January) -> List<Text> {
+fn printed_lines(diary: [Entry], visit: Stay, today: Int) -> List<Text> {
   var cows = "cow,born,left\n"
   var calvings = "cow,date\n"
   var breedings = "cow,date,sire,checked,result\n"
@@ -190,22 +189,62 @@ fn printed_lines(diary: [Entry], visit: Visit, today: January) -> List<Text> {
   lines
 }
 
-test "the lists match the chalkboards" (entries: List<Entry>, visit: Visit, today: January)
-    with scenarios {
+// Drawn days come in bunches, 31 days apart. So a cow can calve several times, and yet events often
+// coincide, and a hold or a check often ends within a day of a later calving.
+type Few = Int where 0 <= it <= 2
+data Gap { months: Few, days: Few }
+
+fn Gap.length(self) -> Int { 31 * @months + @days }
+fn Gap.day(self) -> Int { 2 + @length() }
+
+type Drawn = calving | breeding((Gap, Bool)?) | treatment(Few, Gap)
+
+fn Drawn.event(self) -> Event {
+  match self {
+    :calving => :calving
+    :breeding(none) => :breeding(none)
+    :breeding(some((wait, is_pregnant))) =>
+      :breeding(Check { days_later: wait.length(), is_pregnant })
+    :treatment(more_doses, withholding) => :treatment(more_doses, withholding.length())
+  }
+}
+
+// The program refuses a cow's calvings that are 1 to 30 days apart, so hers are all moved to one
+// day of their bunches. It also refuses a record from outside her stay, and a calving on the day of
+// her birth, so those are left out.
+fn diary_of(entries: [(Tag, Gap, Drawn)], visit: Stay) -> List<Entry> {
+  var diary = List<Entry>(), calving_days = Map<Tag, Few>()
+  for (tag, gap, drawn) in entries {
+    days: Few = if drawn is :calving { calving_days.get_or_insert(tag, gap.days) } else { gap.days }
+    day = Gap { ..gap, days }.day()
+    stay = stay_of(tag, visit)
+    if stay.includes(day) and not (drawn is :calving and day == stay.born) {
+      diary.push(Entry { tag, day, event: drawn.event() })
+    }
+  }
+
+  diary
+}
+
+test "the lists match the chalkboards" (
+  entries: List<(Tag, Gap, Drawn)>,
+  born: Gap,
+  stays: Gap?,
+  days: Few,
+) with scenarios {
   set_time_limit(120s)
 
-  // The program refuses a record from outside a cow's stay, and a calving on the day of her birth.
-  diary = entries.filter(entry => {
-    stay = stay_of(entry.tag, visit)
-    stay.includes(entry.day) and not (entry.event is :calving and entry.day == stay.born)
-  })
-
-  expect printed_lines(diary, visit, today) == expected_lines(diary, visit, today)
+  visit = Stay { born: born.day(), left: stays.map(gap => born.day() + gap.length()) }
+  diary = diary_of(entries, visit)
+  for months in 0..=2 {
+    today = Gap { months, days }.day()
+    expect printed_lines(diary, visit, today) == expected_lines(diary, visit, today)
+  }
 }
 
 // Generated diaries needn't have any one case, so this has those that matter most.
 test "the lists match on each day of a busy fortnight" with scenarios {
-  visit = Visit { born: 3, more_days: 7 }
+  visit = Stay { born: 3, left: 8 }
   diary = [
     Entry { tag: 1, day: 3, event: :breeding(none) },
     Entry { tag: 1, day: 3, event: :breeding(Check { days_later: 4, is_pregnant: true }) },
@@ -219,4 +258,23 @@ test "the lists match on each day of a busy fortnight" with scenarios {
   for today in 2..=12 {
     expect printed_lines(diary, visit, today) == expected_lines(diary, visit, today)
   }
+}
+
+test "the lists match around each calving of a cow whose hold outlasts three" with scenarios {
+  set_time_limit(120s)
+
+  visit = Stay { born: 3, left: none }
+  calvings = [65, 3, 34, 34, 96]
+  var diary: List<Entry> = [Entry { tag: 1, day: 2, event: :treatment(1, 62) }]
+  for day in calvings {
+    diary += [
+      Entry { tag: 1, day, event: :calving },
+      Entry { tag: 1, day, event: :breeding(none) },
+      Entry { tag: 1, day, event: :treatment(0, 30) },
+      Entry { tag: 1, day: day + 1, event: :breeding(Check { days_later: 29, is_pregnant: true }) },
+    ]
+  }
+
+  today = each(3, 34, 65, 96) + each(-1, 0, 1)
+  expect printed_lines(diary, visit, today) == expected_lines(diary, visit, today)
 }
