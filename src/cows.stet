@@ -6,10 +6,12 @@ pub data Cow {
   tag: Text,
   born: Day,
   left: Day? = none,  // Her last day in the herd, if she was sold or died.
-  calvings: List<Day> = [],
+  calvings: List<Calving> = [],
   breedings: List<Breeding> = [],
   treatments: List<Treatment> = [],
 }
+
+pub data Calving { line: Int, date: Day }
 
 pub data Breeding {
   line: Int,  // Its line in the file, which puts the breedings of one day in order.

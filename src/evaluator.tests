@@ -1,6 +1,6 @@
 import ./cows { Breeding, Cow, PregnancyCheck }
 import ./fields { Field }
-import ./samples { bred, treated }
+import ./samples { bred, calved_on, treated }
 import ./types { Arithmetic, Comparison, Function }
 
 const heifer = Cow { tag: "1", born: 600 }
@@ -10,7 +10,7 @@ fn milker() -> Cow {
   Cow {
     tag: "2",
     born: 0,
-    calvings: [700, 1100],
+    calvings: calved_on([700, 1100]),
     breedings: [
       bred(420),
       bred(780),

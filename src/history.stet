@@ -84,7 +84,7 @@ pub fn History.value_of(self, field: Field, focus: Focus) -> Value {
   claim if field is :breedings and focus == @focus() {
     result is :series(_, items) and every item in items {
       item is :breeding(breeding)
-        and every calving in @cow.calvings { calving > @today or calving < breeding.date }
+        and every calving in @cow.calvings { calving.date > @today or calving.date < breeding.date }
     }
   }
 

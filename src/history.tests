@@ -1,7 +1,7 @@
 import ./cows { PregnancyCheck }
-import ./samples { bred, treated }
+import ./samples { bred, calved_on, treated }
 
-const cow = Cow { tag: "7", born: 10, calvings: [700, 1100] }
+const cow = Cow { tag: "7", born: 10, calvings: calved_on([700, 1100]) }
 
 test "her age counts from her birth, however often she has calved" {
   history = History.new(cow, 1130)

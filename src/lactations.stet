@@ -45,7 +45,7 @@ pub fn of(cow: Cow, today: Day) -> List<Lactation> {
 
   // The current lactation has no breeding from before a calving, or from the day of one.
   claim every breeding in result[result.size - 1].breedings {
-    every calving in cow.calvings { calving > today or calving < breeding.date }
+    every calving in cow.calvings { calving.date > today or calving.date < breeding.date }
   }
 
   // It has every breeding since she last calved.
@@ -100,7 +100,7 @@ pub fn of(cow: Cow, today: Day) -> List<Lactation> {
 }
 
 pub spec fn is_since_last_calving(cow: Cow, day: Day, today: Day) -> Bool {
-  every calving in cow.calvings { calving > today or calving < day }
+  every calving in cow.calvings { calving.date > today or calving.date < day }
 }
 
 // Each day on which she has calved ends one lactation and starts the next, and nothing else does.
@@ -111,13 +111,13 @@ pub spec fn are_divided_at_calvings(all: [Lactation], cow: Cow, today: Day) -> B
     and (every number in 1..all.size {
       all[number].calved is some(day)
         and day <= today
-        and cow.calvings.has(day)
+        and (any calving in cow.calvings { calving.date == day })
         and all[number - 1].ended == day
         and (all[number - 1].calved is not some(previous) or previous < day)
     })
     and every calving in cow.calvings {
-      if calving <= today {
-        any lactation in all { lactation.calved == calving }
+      if calving.date <= today {
+        any lactation in all { lactation.calved == calving.date }
       }
     }
 }
@@ -181,13 +181,16 @@ proof fn covers_each_day(all: [Lactation], cow: Cow, today: Day, day: Day, numbe
 // Returns the days on which she had calved, in order. Twins may have a row each, but are one
 // calving.
 fn calvings_by(cow: Cow, today: Day) -> List<Day> {
-  claim every day in result { day <= today and cow.calvings.has(day) }
-  claim every day in cow.calvings { day > today or result.has(day) }
+  claim every day in result {
+    day <= today and (any calving in cow.calvings { calving.date == day })
+  }
+
+  claim every calving in cow.calvings { calving.date > today or result.has(calving.date) }
   claim every later in 0..result.size {
     every earlier in 0..later { result[earlier] < result[later] }
   }
 
-  var calvings = cow.calvings.filter(calving => calving <= today).sorted()
+  var calvings = cow.calvings.map(calving => calving.date).filter(day => day <= today).sorted()
   calvings.dedup()
   calvings
 }

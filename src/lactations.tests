@@ -1,4 +1,4 @@
-import ./samples { bred, treated }
+import ./samples { bred, calved_on, treated }
 
 const heifer = Cow { tag: "1", born: 0 }
 
@@ -17,7 +17,7 @@ test "a heifer has one lactation, which starts at her birth" {
 test "records in any order are divided at each calving" {
   cow = Cow {
     ..heifer,
-    calvings: [200, 100],
+    calvings: calved_on([200, 100]),
     breedings: [bred(250), bred(160), bred(50), bred(140)],
   }
 
@@ -26,7 +26,7 @@ test "records in any order are divided at each calving" {
 }
 
 test "a breeding on the day of a calving stays with the lactation that ends" {
-  cow = Cow { ..heifer, calvings: [100], breedings: [bred(100), bred(101)] }
+  cow = Cow { ..heifer, calvings: calved_on([100]), breedings: [bred(100), bred(101)] }
   expect breeding_dates(cow, 101) == [[100], [101]]
 }
 
@@ -47,24 +47,24 @@ test "treatments go by their first doses, and then by their lines" {
 }
 
 test "twins are one calving" {
-  expect of(Cow { ..heifer, calvings: [100, 100] }, 100).size == 2
+  expect of(Cow { ..heifer, calvings: calved_on([100, 100]) }, 100).size == 2
 }
 
 test "a treatment is in each lactation whose milk it holds" {
-  cow = Cow { ..heifer, calvings: [100] }
+  cow = Cow { ..heifer, calvings: calved_on([100]) }
   expect treatment_counts(Cow { ..cow, treatments: [treated(90, 90, 9)] }, 200) == [1, 0]
   expect treatment_counts(Cow { ..cow, treatments: [treated(90, 90, 10)] }, 200) == [1, 1]
   expect treatment_counts(Cow { ..cow, treatments: [treated(100, 100, 3)] }, 200) == [0, 1]
 }
 
 test "a treatment that began on the day before a calving is in the lactation that ends" {
-  cow = Cow { ..heifer, calvings: [100] }
+  cow = Cow { ..heifer, calvings: calved_on([100]) }
   expect treatment_counts(Cow { ..cow, treatments: [treated(99, 99, 0)] }, 200) == [1, 0]
   expect treatment_counts(Cow { ..cow, treatments: [treated(99, 100, 0)] }, 200) == [1, 1]
 }
 
 test "a long hold is in the lactations that it passes through" {
-  cow = Cow { ..heifer, calvings: [100, 200, 300], treatments: [treated(99, 99, 200)] }
+  cow = Cow { ..heifer, calvings: calved_on([100, 200, 300]), treatments: [treated(99, 99, 200)] }
   expect treatment_counts(cow, 400) == [1, 1, 1, 0]
 }
 
@@ -77,7 +77,7 @@ test "a breeding is in just the lactation numbered by the calvings before it" (
 ) {
   cow = Cow {
     ..heifer,
-    calvings: calvings.map(day => day),
+    calvings: calved_on(calvings.map(day => day)),
     breedings: dates.map(date => bred(date)),
   }
 

@@ -2,7 +2,7 @@
 // without one treatment looks just like a right one.
 import csv
 import unicode
-import ./cows { Breeding, Cow, Finding, PregnancyCheck }
+import ./cows { Breeding, Calving, Cow, Finding, PregnancyCheck }
 import ./days { Day, last_day }
 import ./line_breaks
 import ./treatments { Treatment }
@@ -63,7 +63,7 @@ pub fn future_warnings(herd: [Cow], today: Day) -> List<Text> {
 fn event_days(cow: Cow, file: File) -> List<Day> {
   match file {
     :cows => [cow.born]
-    :calvings => cow.calvings
+    :calvings => cow.calvings.map(calving => calving.date)
     :breedings => cow.breedings.map(breeding => breeding.date)
       + cow.breedings.filter_map(breeding => breeding.pregnancy_check?.date)
     :treatments => cow.treatments.map(treatment => treatment.first_dose)
@@ -189,7 +189,7 @@ fn Herd.add_calving(edit self, row: Row) {
     fail BadRow { message: "`date` is the day that cow {cow.tag} was born" }
   }
 
-  cow.calvings.push(day)
+  cow.calvings.push(Calving { line: row.line, date: day })
 }
 
 fn Herd.add_breeding(edit self, row: Row) {

@@ -1,4 +1,4 @@
-import ./samples { Ending, day }
+import ./samples { Ending, calved_on, day }
 
 fn with_rows(
   cows: Str = "7,2023-03-01,2027-06-01",
@@ -30,7 +30,7 @@ test "each file's rows go to their cow" {
     treatments: "7,\"Pen, G\",2025-04-02,2025-04-04,5",
   )
   [first, second] = parse(files) else panic("there are two cows")
-  expect first.calvings == [day("2025-04-01")]
+  expect first.calvings == calved_on([day("2025-04-01")])
   expect first.breedings == [
     Breeding {
       line: 3,
@@ -63,7 +63,7 @@ test "a file may be as a spreadsheet saves it" {
 
 test "other columns are ignored, even if two have the same name" {
   calvings = "cow,initials,date,{each("initials", "Initials")}\n7,JB,2025-01-01,MK"
-  expect parse(Files { ..with_rows(), calvings })[0].calvings == [day("2025-01-01")]
+  expect parse(Files { ..with_rows(), calvings })[0].calvings == calved_on([day("2025-01-01")])
 }
 
 table Heading | cell: Str {
@@ -246,7 +246,7 @@ test "a note may have several lines, or commas and dates" {
   note =
     each("hard pull\nvet came on 2025-01-02", "seen\n2025-01-02", "seen, 2025-01-02, 2025-01-03")
   calvings = "cow,date,notes\n7,2025-01-01,\"{note}\"\n7,2026-01-01,\n"
-  expect parse(Files { ..with_rows(), calvings })[0].calvings
+  expect parse(Files { ..with_rows(), calvings })[0].calvings.map(calving => calving.date)
     == [day("2025-01-01"), day("2026-01-01")]
 }
 

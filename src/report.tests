@@ -1,10 +1,10 @@
-import ./samples { treated }
+import ./samples { calved_on, treated }
 
 const herd: List<Cow> = [
-  Cow { tag: "B10", born: 0, calvings: [90] },
-  Cow { tag: "10", born: 0, calvings: [99] },
+  Cow { tag: "B10", born: 0, calvings: calved_on([90]) },
+  Cow { tag: "10", born: 0, calvings: calved_on([99]) },
   Cow { tag: "b9", born: 5 },
-  Cow { tag: "009", born: 5, calvings: [90] },
+  Cow { tag: "009", born: 5, calvings: calved_on([90]) },
   Cow { tag: "gone", born: 0, left: 99 },
   Cow { tag: "unborn", born: 101 },
 ]

@@ -1,5 +1,5 @@
 // Builds records for tests.
-import ./cows { Breeding }
+import ./cows { Breeding, Calving }
 import ./days { Day }
 import ./treatments { Treatment }
 
@@ -10,6 +10,11 @@ pub fn treated(first_dose: Day, last_dose: Day, withholding: Size) -> Treatment 
 }
 
 pub fn bred(date: Day) -> Breeding { Breeding { line: 2, date } }
+
+// They're on the lines just below the header.
+pub fn calved_on(dates: [Day]) -> List<Calving> {
+  List.filled_by(dates.size, at => Calving { line: at + 2, date: dates[at] })
+}
 
 // Each way in which an editor may end a line.
 pub table Ending      | text: Str {
