@@ -132,6 +132,17 @@ test "every wrong row is printed" with scenarios {
   })
 }
 
+test "twins either side of midnight give no lists, even for a day before them" with scenarios {
+  with_example(() => {
+    write_file("farm/calvings.csv", concat([calvings_file, "103,2026-10-29\n"]))
+    expect run_command("run q farm --on {each("2027-01-06", "2026-06-01")}") == CommandResult {
+      exit_code: 1,
+      stderr: "farm/calvings.csv:10: cow 103 also calved on 2026-10-28, only 1 day earlier. "
+        + "Calvings have to be 31 days or more apart, and twins go under one date\n",
+    }
+  })
+}
+
 test "a treatment with a mistyped year is warned of" with scenarios {
   with_example(() => {
     write_file("farm/treatments.csv", concat([
