@@ -33,6 +33,13 @@ pub spec fn are_breedings_in_order(all: [Breeding]) -> Bool {
   }
 }
 
+// No two of her calvings are 1 to 30 days apart.
+pub spec fn Cow.has_calvings_apart(self) -> Bool {
+  every later in @calvings {
+    every earlier in @calvings { not (1 <= later.date - earlier.date <= 30) }
+  }
+}
+
 // She still counts on the day she leaves, since she may be milked that morning.
 pub fn Cow.is_in_herd(self, today: Day) -> Bool {
   @born <= today and (@left is not some(left) or today <= left)

@@ -26,6 +26,10 @@ type BadRow { message: Text }
 
 // Returns the cows, or fails with every problem that it finds.
 pub fn parse(files: Files) -> List<Cow> {
+  claim if succeeds {
+    every cow in result { cow.has_calvings_apart() }
+  }
+
   var herd = Herd {}
   var problems = each_row(:cows, files.cows, row => herd.add_cow(row))
 

@@ -127,6 +127,30 @@ test "every wrong calving and breeding is reported" {
     """
 }
 
+// Two of these may be 0, 1, 29, 30 or 31 days apart.
+const offsets: List<Int> = [0, 1, 15, 30, 31, 60, 62, 400]
+type Pick = Int where 0 <= it <= 7
+type Tag = Int where 7 <= it <= 8
+
+test "just the rows that are 1 to 30 days after a calving of that cow are reported, once each" (
+  picks: List<(Tag, Pick)>,
+) {
+  rows = picks.map(((tag, pick)) => (tag, day("2025-01-01") + offsets[pick]))
+  var expected = List<Text>()
+  for at, (tag, calved) in rows {
+    for gap in 1..=30 {
+      if not rows.has((tag, calved - gap)) { continue }
+
+      expected.push("calvings:{at + 2}: cow {tag} also calved on {days.format(calved - gap)}")
+      break
+    }
+  }
+
+  calvings = rows.map(((tag, calved)) => "{tag},{days.format(calved)}").join("\n")
+  found = problems_in(with_rows(cows: "7,2023-03-01,\n8,2023-03-01,", calvings: calvings))
+  expect found.lines().map(line => line.cut(',').0).join("\n") == expected.join("\n")
+}
+
 test "a tag is never reused, and leading zeros make another tag" {
   expect problems_in(with_rows(cows: "7,2020-01-01,2021-01-01\n007,2020-01-01,\n7,2023-01-01,"))
     == "cows:4: cow 7 is listed twice"
