@@ -13,8 +13,6 @@
   with a hold list that's missing a cow.
 - **Must a file end with a line break?** We don't ask for one, since editors often leave it off. So a
   file that's cut short goes unnoticed if what's left is valid, as when a last `49` days becomes `4`.
-- **Are twins born either side of midnight one calving?** We count two, so `previous` is then a
-  lactation of one day. The alternative is to refuse calvings that are too close to be real.
 - **Where does a second pregnancy check go?** A breeding has room for one. Overwriting it changes the
   lists of earlier days, and repeating the row counts as another breeding. Checks could have a file.
 
@@ -29,6 +27,7 @@
 5. A day's lists count only what had happened by that day.
 6. No line of a query and no row of my records is lost in silence because of how the line before it
    ends.
+7. No list is ever made from records in which a cow has two calvings 1 to 30 days apart.
 
 ## Other rules
 - All four files have to exist, with each of their columns once, even if they have no rows.
@@ -42,7 +41,8 @@
 - Outside quotes, a CR alone is refused. So are the other three, if a comma follows in their row.
 - If cows.csv has a wrong row, the other files' problems aren't reported until it's mended.
 - Of two breedings or treatments on one day, the one that's lower in its file is the later.
-- Calvings on different days are different calvings, however close they are.
+- A calving row that's refused for its tag, its date or its cells doesn't make another too close. One
+  that's only too close itself does.
 - Text sorts without regard to case, and digits at its end sort as a number: 9, 10, B9, B10.
 - A dot on a series leaves out missing values, and has each record once. The sum of nothing is zero.
 - A dot on `lactations` joins each one's values as they are. So after `let drugs = treatments.drug`,

@@ -44,7 +44,10 @@ enter the planned last dose. A wrong row is reported with its line, and then no 
 Events after the day of the lists are left out, with a warning in case a date is mistyped.
 
 - **Lactations.** Lactation 0 starts at birth, and each calving starts the next. A breeding on the day
-  of a calving belongs to the one that ends. Two calvings on one day (twins) count as one.
+  of a calving belongs to the one that ends.
+- **Twins go under one date,** even if they're born either side of midnight. A cow's calving rows of
+  one day count as one calving. Two that are 1 to 30 days apart are refused, whatever the day of the
+  lists, and the later is reported. At 31 days or more, they're two calvings.
 - **Holds.** Milk is held from the first dose through `withholding_days` days after the last. With a
   last dose on January 1 and 4 days, it can be sold on January 6. Calving doesn't end a hold.
 - **A treatment is in each lactation whose milk it holds,** and the day of a calving is the new one's.

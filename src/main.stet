@@ -108,6 +108,10 @@ fn local_today() -> Day {
 }
 
 fn read_herd(folder: cli.File) -> List<Cow> {
+  claim if succeeds {
+    every cow in result { cow.has_calvings_apart() }
+  }
+
   files = records.Files {
     cows: read_records(folder, :cows),
     calvings: read_records(folder, :calvings),

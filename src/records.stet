@@ -39,9 +39,43 @@ pub fn parse(files: Files) -> List<Cow> {
   problems += each_row(:calvings, files.calvings, row => herd.add_calving(row))
   problems += each_row(:breedings, files.breedings, row => herd.add_breeding(row))
   problems += each_row(:treatments, files.treatments, row => herd.add_treatment(row))
-  if not problems.is_empty() { fail Invalid { problems } }
 
-  herd.by_tag.values()
+  all = herd.by_tag.values()
+  problems += all.flat_map(cow => close_calvings(cow))
+  if not problems.is_empty() {
+    fail Invalid { problems: problems.sorted_by(problem => (Int(problem.file), problem.line)) }
+  }
+
+  all
+}
+
+const min_calving_gap = 31
+
+// Returns a problem for each of her calvings that comes too soon after another, as when twins are
+// born either side of midnight. It would make a lactation that she never had.
+fn close_calvings(cow: Cow) -> List<Problem> {
+  claim result.is_empty() == cow.has_calvings_apart()
+
+  dates = cow.calvings.map(calving => calving.date).sorted()
+  cow.calvings.filter_map(calving => {
+    earlier = try latest_before(dates, calving.date)
+    gap = calving.date - earlier
+    if gap >= min_calving_gap { return none }
+
+    Problem {
+      file: :calvings,
+      line: calving.line,
+      message: "cow {cow.tag} also calved on {days.format(earlier)}, "
+        + "only {gap.with_noun("day", "days")} earlier. "
+        + "Calvings have to be {min_calving_gap} days or more apart, and twins go under one date",
+    }
+  })
+}
+
+fn latest_before(dates: [Day], limit: Day) -> Day? {
+  proved require dates.is_sorted()
+
+  dates.get(dates.partition_point(day => day < limit) - 1)
 }
 
 // Returns a warning for each file with events that are yet to come, which no list counts. That's

@@ -127,6 +127,22 @@ test "every wrong calving and breeding is reported" {
     """
 }
 
+test "calvings that are too close are reported in order, among the other wrong rows" {
+  files = with_rows(
+    calvings: "7,2025-01-31\n7,\n7,2025-01-01\n7,2025-01-31\n7,2025-03-03\n7,2027-06-01\n7,2027-06-02",
+    breedings: "7,,,,",
+  )
+  too_close = "cow 7 also calved on 2025-01-01, only 30 days earlier. "
+    + "Calvings have to be 31 days or more apart, and twins go under one date"
+  expect problems_in(files) == """
+    calvings:2: {too_close}
+    calvings:3: `date` is blank
+    calvings:5: {too_close}
+    calvings:8: `date` is after cow 7 left, on 2027-06-01
+    breedings:2: `date` is blank
+    """
+}
+
 // Two of these may be 0, 1, 29, 30 or 31 days apart.
 const offsets: List<Int> = [0, 1, 15, 30, 31, 60, 62, 400]
 type Pick = Int where 0 <= it <= 7
