@@ -45,6 +45,10 @@ test "each kind of value is shown, and so is an empty list" {
     """
 }
 
+test "minus one day is singular" {
+  expect tags("where cow = \"10\" show calved - today").ends_with(" -1 day")
+}
+
 test "a title or a record can't send codes to the terminal" {
   text = printed("list \"A\u{1b}[2J\" show cow", [Cow { tag: "7\u{1b}[2J", born: 0 }])
   expect text.contains("1 cow\n") and not text.contains("\u{1b}")
