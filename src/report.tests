@@ -49,6 +49,13 @@ test "minus one day is singular" {
   expect tags("where cow = \"10\" show calved - today").ends_with(" -1 day")
 }
 
+test "a negative duration is shown as its opposite with a minus sign, alone or in a series" {
+  number = each(1..=21) * each(1, 1000)
+  negative = "-{cell_text(:duration(number))}"
+  expect cell_text(:duration(-number)) == negative
+  expect cell_text(:series(:duration, [:duration(0), :duration(-number)])) == "0 days, {negative}"
+}
+
 test "a title or a record can't send codes to the terminal" {
   text = printed("list \"A\u{1b}[2J\" show cow", [Cow { tag: "7\u{1b}[2J", born: 0 }])
   expect text.contains("1 cow\n") and not text.contains("\u{1b}")
