@@ -124,6 +124,7 @@ fn cell_text(value: Value) -> Text {
     :missing | :series(_, []) => "-"
     :truth(is_true) => if is_true { "yes" } else { "no" }
     :count(number) => "{number}"
+    :duration(-1) => "-1 day"  // `with_noun` only has the singular for 1.
     :duration(number) => number.with_noun("day", "days")
     :date(day) => days.format(day)
     :text(text) => text
