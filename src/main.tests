@@ -101,6 +101,13 @@ test "a line break that can't be seen is pointed out" with scenarios {
   })
 }
 
+test "a byte-order mark doesn't shift a mistake's place" with scenarios {
+  with_example(() => {
+    write_file("q", "\u{feff}list \"Late\" where today - calved > 60\n")
+    expect run_command("check q").stderr.starts_with("q:1:19: ")
+  })
+}
+
 test "a wrong row or a missing file gives no lists" with scenarios {
   with_example(() => {
     write_file("farm/treatments.csv", concat([
