@@ -108,6 +108,27 @@ test "a byte-order mark doesn't shift a mistake's place" with scenarios {
   })
 }
 
+// There's a mistake for each stage to find, from the tokens to the run, and files with none.
+test "a query file has the same result with a byte-order mark as without" with scenarios {
+  command = each("check q", "run q farm --on 2027-01-06")
+  first_line = each("", "# é\r\n")
+  rest = each(
+    "",
+    "\r",
+    "?",
+    "list",
+    "list \"é\" where age",
+    "list \"A\" show born + 999999 weeks",
+    "list \"A\" show age",
+  )
+  with_example(() => {
+    write_file("q", "{first_line}{rest}")
+    without = run_command(command)
+    write_file("q", "\u{feff}{first_line}{rest}")
+    expect run_command(command) == without
+  })
+}
+
 test "a wrong row or a missing file gives no lists" with scenarios {
   with_example(() => {
     write_file("farm/treatments.csv", concat([
