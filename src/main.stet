@@ -62,7 +62,8 @@ fn perform(command: Command) {
   claim never uses Console except [io.with_stdout]
 
   (:run(file, _, _) | :check(file)) = command
-  text = read_text(file.path())
+  contents = read_text(file.path())
+  text = contents.trim_prefix("\u{feff}")  // A byte-order mark is no part of the first line.
   output = match command {
     :check(_) => "{checker.compile(text).queries.size.with_noun("list", "lists")}, no mistakes\n"
     :run(_, folder, options) => run(text, folder, options)

@@ -22,7 +22,6 @@ pub fn split(text: Str) -> List<Token> {
   refuse_other_line_breaks(text)
 
   var input = scan.new(text, scan.Comments { line: "#" }), tokens = List<Token>()
-  _ = input.eat("\u{feff}")
   while input.skip_to_token() is not none {
     start = input.offset()
     form = next_form(edit input)
