@@ -171,6 +171,42 @@ test "twins either side of midnight give no lists, even for a day before them" w
   })
 }
 
+// Runs a query over cows 101 and 102, who haven't been bred.
+fn run_on_two_cows(query: Str, calvings: Str = "", treatments: Str = "") -> CommandResult {
+  write_file("q", query)
+  write_file("farm/cows.csv", "cow,born,left\n101,2022-09-14,\n102,2022-10-02,\n")
+  write_file("farm/calvings.csv", "cow,date\n{calvings}")
+  write_file("farm/breedings.csv", "cow,date,sire,checked,result\n")
+  write_file("farm/treatments.csv", "cow,drug,first_dose,last_dose,withholding_days\n{treatments}")
+  run_command("run q farm --on 2027-01-06")
+}
+
+test "a comment ends at CR LF, and a file needn't end with a line break" with scenarios {
+  query = "\u{feff}list \"OK for the tank\" # not held\r\n  where not on_hold"
+  stdout = "Lists for 2027-01-06, with 2 cows in the herd\n\nOK for the tank: 1 cow\ncow\n102\n"
+  with_example(() => {
+    expect run_on_two_cows(query, treatments: "101,dry cow tube,2026-11-25,2026-11-25,49")
+      == CommandResult { stdout }
+  })
+}
+
+test "calvings 31 days apart are two, and rows of one day are one" with scenarios {
+  query = "let late = 2026-10-31 - calved\nlist \"All\" show lactation, late, lactations.late as \"each\"\n"
+  calvings = "101,2026-10-01\n101,2026-11-01\n102,2026-10-30\n102,2026-10-30\n"
+  stdout = """
+    Lists for 2027-01-06, with 2 cows in the herd
+
+    All: 2 cows
+    cow  lactation    late  each
+    101          2  -1 day  30 days, -1 day
+    102          1   1 day  1 day
+
+    """
+  with_example(() => {
+    expect run_on_two_cows(query, calvings) == CommandResult { stdout }
+  })
+}
+
 test "a treatment with a mistyped year is warned of" with scenarios {
   with_example(() => {
     write_file("farm/treatments.csv", concat([

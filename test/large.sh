@@ -31,3 +31,11 @@ Pregnancy check: 0 cows
 Ready to breed: 0 cows
 Due to calve within 3 weeks: 0 cows
 END
+
+# Comparing each of one cow's 200,000 calvings with every other would take minutes.
+awk 'BEGIN { for (n = 0; n < 100000; n++) print "1,2026-12-29\n1,2026-12-28" }' >> farm/calvings.csv
+code=0
+"$PROGRAM" run "$(dirname "$0")/../example/morning.herd" farm --on 2027-01-06 > out 2> err || code=$?
+[ "$code" = 1 ]
+[ ! -s out ]
+[ "$(grep -c 'cow 1 also calved on 2026-12-28' err)" = 100000 ]
