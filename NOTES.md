@@ -1,20 +1,8 @@
 # Notes
 
 ## Open questions about the spec
-- **Is milk held while she's being dosed?** The spec only names the days after the last dose. We take
-  the safer reading: it's held from the first dose on, even if the withholding period is 0 days.
-- **Which lactation has a breeding on the day of a calving?** The one that ends. It can't have been
-  meant for the new one, and counting it there could keep a cow off the list of cows to breed.
-- **Where do pregnancy checks go?** The spec wants a list of cows due for one, but has no record of
-  them, so nobody would ever leave that list. A check's date and result go on its breeding's row.
-- **Where do births go?** A lactation can start at birth, so there's a fourth file, of cows.
-- **May a note have both line breaks and commas?** It can't be told from rows that two stray quotes,
-  such as ditto marks, have swallowed. We refuse it. A warning would let such notes be, but could come
-  with a hold list that's missing a cow.
-- **Must a file end with a line break?** We don't ask for one, since editors often leave it off. So a
-  file that's cut short goes unnoticed if what's left is valid, as when a last `49` days becomes `4`.
-- **Where does a second pregnancy check go?** A breeding has room for one. Overwriting it changes the
-  lists of earlier days, and repeating the row counts as another breeding. Checks could have a file.
+- **Is a vertical tab or a form feed a line break?** They aren't among those that the owner named, so
+  we say no. If an editor shows one as the end of a line, a comment or a cell still runs on past it.
 
 ## Rules that must always hold
 1. A breeding from an earlier lactation never counts toward this one, and none from this one is lost.

@@ -39,9 +39,13 @@ and other columns are ignored. Lines end with LF or CR LF. Dates are written as 
 | breedings.csv | `cow`, `date`, `sire`, `checked` (a date), `result` (`pregnant` or `open`) | `sire`, and `checked` with `result` |
 | treatments.csv | `cow`, `drug`, `first_dose`, `last_dose`, `withholding_days` | |
 
-Put a pregnancy check on the row of her latest breeding. For a course of treatment that's under way,
-enter the planned last dose. A wrong row is reported with its line, and then no lists are printed.
-Events after the day of the lists are left out, with a warning in case a date is mistyped.
+Put a pregnancy check on the row of her latest breeding. A breeding has one check, so a recheck replaces
+it, which changes the lists of earlier days. For a course of treatment that's under way, enter the
+planned last dose.
+
+A wrong row is reported with its line, and then no lists are printed. Events after the day of the lists
+are left out, with a warning in case a date is mistyped. A file needn't end with a line break, so one
+that's cut short goes unnoticed if what's left is valid, as when a last `49` days becomes `4`.
 
 - **Lactations.** Lactation 0 starts at birth, and each calving starts the next. A breeding on the day
   of a calving belongs to the one that ends.
@@ -121,6 +125,8 @@ tests are false and its series are empty. Ask with `calved is missing`, or put i
 
 ## What's proved, and what's tested
 Proved, for any records that have been read and any day:
+- **Calvings.** No list is made if a cow has two calvings 1 to 30 days apart. Every run checks for
+  them, and that check is proved to object to just the cows that have such a pair.
 - **Lactations.** They start and end at just the calvings so far. Each one, earlier or current, has
   just its own breedings and the treatments that have held its milk, oldest first, and by their lines
   within a day. No breeding counts twice, no record so far is left out, and no later one is counted.
@@ -147,8 +153,10 @@ Proved, for any query file that has been parsed:
 The proofs assume what Stet's libraries claim, as for sorting.
 
 Only tested:
-- Reading the files, which includes that no row is dropped in silence, and the warnings.
-- Parsing, each mistake's words and place, and that a whole file with no mistake is accepted.
+- Reading the files, which includes that no row is dropped in silence, which rows are reported and in
+  what words, and the warnings.
+- Parsing, which includes that no line is lost, each mistake's words and place, and that a whole file
+  with no mistake is accepted.
 - Putting an expression's value together from its parts: `and`, `or`, `not`, `else`, `is missing`,
   `where`, `let`, and which record each name is read from. Only its type is proved.
 - Comparing texts and tests, and that a dot on a series has each record once.
