@@ -1,36 +1,48 @@
 # Notes
 
 ## Open questions about the spec
-- **Is a vertical tab or a form feed a line break?** They aren't among those that the owner named, so
-  we say no. If an editor shows one as the end of a line, a comment or a cell still runs on past it.
+- **What ends a hold that waits for a calving that never comes,** as when a tubed cow loses her calf
+  and is milked again? We say nothing does: she's held until a calving is entered, or the treatment's
+  `after_calving_days` is made blank.
 
 ## Rules that must always hold
 1. A breeding from an earlier lactation never counts toward this one, and none from this one is lost.
-2. A treated cow is on hold from her first dose through the last day of withholding, and no longer,
-   whether or not she calves meanwhile.
+2. A treatment holds her milk from its first dose through the last day of withholding, whether or not
+   she calves meanwhile. One with days after calving holds it without a break until both its periods
+   have run out. Neither holds it any longer, and no dry-off ever changes a hold.
 3. A query that mixes up dates, durations and counts is rejected before anything runs, and I'm shown
    where. One that's accepted never meets a value of the wrong type.
-4. A record is never dropped in silence. If a file is missing or a row is wrong, I'm told where, and
-   get no lists at all.
+4. A record is never dropped in silence. If a file that's needed is missing, a file can't be read or a
+   row is wrong, I'm told where, and get no lists at all.
 5. A day's lists count only what had happened by that day.
 6. No line of a query and no row of my records is lost in silence because of how the line before it
    ends.
 7. No list is ever made from records in which a cow has two calvings 1 to 30 days apart.
+8. A cow that has calved is either milking or dry, never both. A dry-off from an earlier lactation
+   never makes her dry in this one.
 
 ## Other rules
-- All four files have to exist, with each of their columns once, even if they have no rows.
+- Every file but dryoffs.csv has to exist. A file needs its header even if it has no rows, and can't
+  have one of its own columns twice, even an optional one.
 - A row needs as many cells as the header, unless they're all blank.
 - Tags and titles are matched without regard to case, and spaces around a cell are dropped. 7 and 007
   are different tags. A tag can't be used for two cows, even if one has left.
-- A calving, a breeding or a first dose is refused if it's before the cow's birth or after she left,
-  and so is a calving on the day of her birth.
+- A calving, a breeding, a dry-off or a first dose is refused if it's before the cow's birth or after
+  she left, and so is a calving on the day of her birth.
+- A treatment is refused if either period runs past the year 9999, whatever the day of the lists. While
+  the records have no calving for it, its days after calving are counted from its first dose for this.
 - A quoted cell may have line breaks or commas, but is refused if it has both, even in a header. A CR
   alone, U+0085, U+2028 and U+2029 count as line breaks.
 - Outside quotes, a CR alone is refused. So are the other three, if a comma follows in their row.
+- A vertical tab or a form feed isn't a line break, so a comment or a cell runs on past one.
 - If cows.csv has a wrong row, the other files' problems aren't reported until it's mended.
 - Of two breedings or treatments on one day, the one that's lower in its file is the later.
 - A calving row that's refused for its tag, its date or its cells doesn't make another too close. One
   that's only too close itself does.
+- A dry-off row that's refused for its tag, its date or its cells isn't its lactation's first. Each
+  dry-off in lactation 0 is reported once, as having no earlier calving.
+- `dry`, `milking` or `dried_off` in a comment or in quotes doesn't make dryoffs.csv needed. A link of
+  that file's name that leads nowhere is a file that can't be read.
 - Text sorts without regard to case, and digits at its end sort as a number: 9, 10, B9, B10.
 - A dot on a series leaves out missing values, and has each record once. The sum of nothing is zero.
 - A dot on `lactations` joins each one's values as they are. So after `let drugs = treatments.drug`,
