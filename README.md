@@ -60,7 +60,8 @@ that's cut short goes unnoticed if what's left is valid, as when a last `49` day
 ## Queries
 A file has lists and definitions. They may be spread over lines as you like, and `#` starts a comment
 that runs to the end of its line. Lines end with LF or CR LF. Any other line break (a CR alone, U+0085,
-U+2028 or U+2029) is a mistake, even in a comment or in quotes.
+U+2028 or U+2029) is a mistake, even in a comment or in quotes. A vertical tab or a form feed isn't a
+line break, here or in the records.
 
     let pregnant = last(breedings).found_pregnant
 

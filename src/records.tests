@@ -282,6 +282,13 @@ test "a line break that can't hide a row may be in a note" {
   expect parse(Files { ..with_rows(), calvings })[0].calvings.size == 2
 }
 
+test "a vertical tab or a form feed is part of its cell, even before a comma" {
+  c = each("\u{b}", "\u{c}")
+  calvings = "cow,notes,date\n7,a{c}b,2025-01-01\n7,\"a{c}b, c\",2026-01-01\n"
+  expect parse(Files { ..with_rows(), calvings })[0].calvings
+    == calved_on([day("2025-01-01"), day("2026-01-01")])
+}
+
 test "a note may have several lines, or commas and dates" {
   note =
     each("hard pull\nvet came on 2025-01-02", "seen\n2025-01-02", "seen, 2025-01-02, 2025-01-03")

@@ -34,6 +34,11 @@ test "another line break is named, even in quotes or just before a right one" {
     == "\u{85}: this line break is U+0085, but has to be LF or CR LF"
 }
 
+test "a vertical tab or a form feed isn't a line break" {
+  c = each("\u{b}", "\u{c}")
+  expect split("\"a{c}b\" # no{c}more\n").map(token => token.form) == [:text("a{c}b"), :end]
+}
+
 table Line  | text: Str     | token_count: Int {
   blank     | " "           | 0
   comment   | "# é"         | 0
