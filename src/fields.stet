@@ -30,6 +30,7 @@ pub table Field  | owner: Kind? | type_of: Type {
   first_dose     | :treatment   | :one(:date)
   last_dose      | :treatment   | :one(:date)
   withholding    | :treatment   | :one(:duration)
+  after_calving  | :treatment   | :one(:duration)
   clear_on       | :treatment   | :one(:date)
 }
 

@@ -4,7 +4,7 @@ import ./days { Day }
 import ./fields { Field }
 import ./lactations { Lactation, is_since_last_calving }
 import ./meanings { are_her_holds, is_meaning_of }
-import ./treatments { Treatment, spoils_milk }
+import ./treatments { Treatment, has_no_clear_day, is_over_by, is_waiting, spoils_milk }
 import ./typing { Scope }
 import ./values { Value }
 
@@ -55,9 +55,8 @@ pub fn History.value_of(self, field: Field, focus: Focus) -> Value {
 
   // Whatever a query does with `clear_on`, the treatment spoils no milk from that day on.
   claim if field is :clear_on {
-    result is :date(clear)
-      and focus.treatment is some(given)
-      and every day: Day { day < clear or not spoils_milk(given, day) }
+    focus.treatment is some(given)
+      and if result is :date(clear) { is_over_by(given, clear) } else { is_waiting(given, @today) }
   }
 
   // Whichever lactation is in focus, `on_hold` goes by every treatment of her life.
@@ -73,10 +72,10 @@ pub fn History.value_of(self, field: Field, focus: Focus) -> Value {
   }
 
   claim if field is :milk_clear_on {
-    every each in @cow.treatments {
-      if each.first_dose <= @today {
-        result is :date(clear) and clear > each.last_dose + each.withholding
-      }
+    if result is :date(clear) {
+      every each in @cow.treatments { each.first_dose > @today or is_over_by(each, clear) }
+    } else {
+      has_no_clear_day(@cow.treatments, @today)
     }
   }
 
@@ -130,7 +129,12 @@ pub fn History.value_of(self, field: Field, focus: Focus) -> Value {
     :first_dose => :date(focus.the_treatment().first_dose)
     :last_dose => :date(focus.the_treatment().last_dose)
     :withholding => :duration(focus.the_treatment().withholding)
-    :clear_on => :date(focus.the_treatment().clear_on())
+    :after_calving => if focus.the_treatment().after_calving is some(period) {
+      :duration(period.days)
+    } else {
+      :missing
+    }
+    :clear_on => date_or_missing(focus.the_treatment().clear_on(@today))
   }
 }
 

@@ -1,5 +1,5 @@
 import ./cows { PregnancyCheck }
-import ./samples { bred, calved_on, treated }
+import ./samples { bred, calved_on, treated, tubed }
 
 const cow = Cow { tag: "7", born: 10, calvings: calved_on([700, 1100]) }
 
@@ -16,6 +16,18 @@ test "each of a treatment's fields has its own value" {
   asked: List<Field> = [:drug, :first_dose, :last_dose, :withholding, :clear_on]
   expect asked.map(field => History.new(cow, 1130).value_of(field, focus))
     == [:text("penicillin"), :date(1120), :date(1123), :duration(5), :date(1129)]
+}
+
+test "`after_calving` is missing for a blank, and `clear_on` until she calves" {
+  asked: List<Field> = [:withholding, :after_calving, :clear_on]
+  focus = Focus { lactation: 1, treatment: tubed(1040, 49, 4, 1100) }
+  expect asked.map(field => History.new(cow, 1099).value_of(field, focus))
+    == [:duration(49), :duration(4), :missing]
+  expect asked.map(field => History.new(cow, 1100).value_of(field, focus))
+    == [:duration(49), :duration(4), :date(1105)]
+
+  blank = Focus { ..focus, treatment: treated(1040, 1040, 49) }
+  expect History.new(cow, 1100).value_of(:after_calving, blank) == :missing
 }
 
 test "a lactation's fields come from the one in focus" {

@@ -205,7 +205,7 @@ fn between(cow: Cow, calved: Day?, ended: Day?, today: Day) -> Lactation {
   // of a calving is the new lactation's. So a query that works out withholding for itself, from the
   // current lactation's treatments, can't miss one that was given before she calved.
   treatments = cow.treatments.filter(treatment => {
-    (calved is not some(start) or start < treatment.clear_on())
+    (calved is not some(start) or treatment.clear_on(today) is not some(clear) or start < clear)
       and if ended is some(end) {
         treatment.first_dose < end
       } else {

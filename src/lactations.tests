@@ -1,4 +1,4 @@
-import ./samples { bred, calved_on, treated }
+import ./samples { bred, calved_on, treated, tubed }
 
 const heifer = Cow { tag: "1", born: 0 }
 
@@ -66,6 +66,14 @@ test "a treatment that began on the day before a calving is in the lactation tha
 test "a long hold is in the lactations that it passes through" {
   cow = Cow { ..heifer, calvings: calved_on([100, 200, 300]), treatments: [treated(99, 99, 200)] }
   expect treatment_counts(cow, 400) == [1, 1, 1, 0]
+}
+
+test "days after calving carry a treatment into each lactation that they reach" {
+  cow = Cow { ..heifer, calvings: calved_on([100, 200]) }
+  expect treatment_counts(Cow { ..cow, treatments: [tubed(50, 1, each(0, 99), 100)] }, 300)
+    == [1, 1, 0]
+  expect treatment_counts(Cow { ..cow, treatments: [tubed(50, 1, 100, 100)] }, 300) == [1, 1, 1]
+  expect treatment_counts(Cow { ..cow, treatments: [tubed(201, 1, 4, none)] }, 300) == [0, 0, 1]
 }
 
 type Early = Int where 0 <= it <= 12  // With so few days, events often fall on the same one.

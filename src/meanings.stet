@@ -4,7 +4,7 @@ import ./cows { Breeding, Cow, Finding }
 import ./days { Day }
 import ./fields { Field }
 import ./history { Focus, History }
-import ./treatments { Treatment, are_treatments_in_order, spoils_milk }
+import ./treatments { Treatment, are_treatments_in_order, is_over_by, is_waiting, spoils_milk }
 import ./values { Value }
 
 // The claims on `lactations.of` say what's in each lactation.
@@ -60,10 +60,18 @@ pub spec fn is_meaning_of(value: Value, field: Field, history: History, focus: F
     :first_dose => focus.treatment is some(given) and value == :date(given.first_dose)
     :last_dose => focus.treatment is some(given) and value == :date(given.last_dose)
     :withholding => focus.treatment is some(given) and value == :duration(given.withholding)
+    :after_calving => focus.treatment is some(given)
+      and if given.after_calving is some(period) {
+        value == :duration(period.days)
+      } else {
+        value is :missing
+      }
     :clear_on => focus.treatment is some(given)
-      and value is :date(clear)
-      and spoils_milk(given, clear - 1)
-      and not spoils_milk(given, clear)
+      and if is_waiting(given, today) {
+        value is :missing
+      } else {
+        value is :date(clear) and spoils_milk(given, clear - 1) and not spoils_milk(given, clear)
+      }
   }
 }
 
@@ -84,13 +92,11 @@ pub spec fn are_her_holds(items: [Value], cow: Cow, today: Day) -> Bool {
 
 // It's the day after the last that's spoiled by a treatment that has begun.
 spec fn is_milk_clear_on(value: Value, cow: Cow, today: Day) -> Bool {
-  :date(clear) = value
-    else return value is :missing and every each in cow.treatments { each.first_dose > today }
+  if treatments.has_no_clear_day(cow.treatments, today) { return value is :missing }
 
-  (any each in cow.treatments { each.first_dose <= today and spoils_milk(each, clear - 1) })
-    and every each in cow.treatments {
-      each.first_dose > today or each.last_dose + each.withholding < clear
-    }
+  value is :date(clear)
+    and (any each in cow.treatments { each.first_dose <= today and spoils_milk(each, clear - 1) })
+    and every each in cow.treatments { each.first_dose > today or is_over_by(each, clear) }
 }
 
 spec fn was_found(breeding: Breeding?, finding: Finding, today: Day) -> Bool {
