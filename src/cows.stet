@@ -40,6 +40,20 @@ pub spec fn Cow.has_calvings_apart(self) -> Bool {
   }
 }
 
+// Each treatment with days after calving waits for her first calving on or after its first dose.
+pub spec fn Cow.has_treatments_matched(self) -> Bool {
+  every treatment in @treatments { is_matched(treatment, @calvings) }
+}
+
+pub spec fn is_matched(treatment: Treatment, calvings: [Calving]) -> Bool {
+  period = treatment.after_calving else return true
+  awaited = period.calving else return every each in calvings { each.date < treatment.first_dose }
+
+  treatment.first_dose <= awaited
+    and (any each in calvings { each.date == awaited })
+    and every each in calvings { not (treatment.first_dose <= each.date < awaited) }
+}
+
 // She still counts on the day she leaves, since she may be milked that morning.
 pub fn Cow.is_in_herd(self, today: Day) -> Bool {
   @born <= today and (@left is not some(left) or today <= left)

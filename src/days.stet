@@ -2,6 +2,7 @@
 import time
 
 pub type Day = time.DayNumber
+pub type DayCount = Int where it >= 0
 
 pub const last_day: Day = 2_932_896  // 9999-12-31
 

@@ -110,7 +110,7 @@ fn local_today() -> Day {
 
 fn read_herd(folder: cli.File) -> List<Cow> {
   claim if succeeds {
-    every cow in result { cow.has_calvings_apart() }
+    every cow in result { cow.has_calvings_apart() and cow.has_treatments_matched() }
   }
 
   files = records.Files {

@@ -3,9 +3,9 @@
 import csv
 import unicode
 import ./cows { Breeding, Calving, Cow, Finding, PregnancyCheck }
-import ./days { Day, last_day }
+import ./days { Day, DayCount, last_day }
 import ./line_breaks
-import ./treatments { Treatment }
+import ./treatments { AfterCalving, Treatment }
 
 pub table File | columns: Str {
   cows         | "cow,born,left"
@@ -15,6 +15,9 @@ pub table File | columns: Str {
 }
 
 pub fn File.file_name(self) -> Text { "{@name}.csv" }
+
+// One more column of treatments.csv, which older folders don't have.
+const after_calving_column = "after_calving_days"
 
 // The text of each file.
 pub data Files { cows: Text, calvings: Text, breedings: Text, treatments: Text }
@@ -27,7 +30,7 @@ type BadRow { message: Text }
 // Returns the cows, or fails with every problem that it finds.
 pub fn parse(files: Files) -> List<Cow> {
   claim if succeeds {
-    every cow in result { cow.has_calvings_apart() }
+    every cow in result { cow.has_calvings_apart() and cow.has_treatments_matched() }
   }
 
   var herd = Herd {}
@@ -40,7 +43,8 @@ pub fn parse(files: Files) -> List<Cow> {
   problems += each_row(:breedings, files.breedings, row => herd.add_breeding(row))
   problems += each_row(:treatments, files.treatments, row => herd.add_treatment(row))
 
-  all = herd.by_tag.values()
+  var all = herd.by_tag.values()
+  for edit cow in all { problems += match_treatments(edit cow) }
   problems += all.flat_map(cow => close_calvings(cow))
   if not problems.is_empty() {
     fail Invalid { problems: problems.sorted_by(problem => (Int(problem.file), problem.line)) }
@@ -56,7 +60,7 @@ const min_calving_gap = 31
 fn close_calvings(cow: Cow) -> List<Problem> {
   claim result.is_empty() == cow.has_calvings_apart()
 
-  dates = cow.calvings.map(calving => calving.date).sorted()
+  dates = calving_dates(cow)
   cow.calvings.filter_map(calving => {
     earlier = try latest_before(dates, calving.date)
     gap = calving.date - earlier
@@ -72,10 +76,33 @@ fn close_calvings(cow: Cow) -> List<Problem> {
   })
 }
 
+fn calving_dates(cow: Cow) -> List<Day> { cow.calvings.map(calving => calving.date).sorted() }
+
 fn latest_before(dates: [Day], limit: Day) -> Day? {
   proved require dates.is_sorted()
 
   dates.get(dates.partition_point(day => day < limit) - 1)
+}
+
+// Gives each treatment with days after calving the calving that it waits for. Returns a problem for
+// each one whose days would then end too late.
+fn match_treatments(edit cow: Cow) -> List<Problem> {
+  claim if result.is_empty() { cow.has_treatments_matched() }
+
+  var problems = List<Problem>()
+  dates = calving_dates(cow)
+  for edit treatment in cow.treatments {
+    period = treatment.after_calving else continue
+    calving = dates.get(dates.partition_point(day => day < treatment.first_dose))
+    if period.days >= last_day - (calving else treatment.first_dose) {
+      message = "the days after calving run past the year 9999"
+      problems.push(Problem { file: :treatments, line: treatment.line, message })
+    } else {
+      treatment.after_calving = AfterCalving { days: period.days, calving }
+    }
+  }
+
+  problems
 }
 
 // Returns a warning for each file with events that are yet to come, which no list counts. That's
@@ -149,10 +176,12 @@ fn columns_of(file: File, header: [Text]) -> List<Text> {
   if may_hide_rows(header) { fail BadRow { message: runaway_quote } }
 
   names = header.map(name => unicode.name_key(name))
-  for column in file.columns.split(',') {
+  needed = file.columns.split(',').list()
+  optional: List<Str> = if file is :treatments { [after_calving_column] } else { [] }
+  for column in needed + optional {
     found = names.count(name => name == column)
     if found > 1 { fail BadRow { message: "two columns are named `{column}`" } }
-    if found == 0 {
+    if found == 0 and needed.has(column) {
       fail BadRow { message: "there's no `{column}` column. The first row needs {file.columns}" }
     }
   }
@@ -263,16 +292,29 @@ fn Herd.add_treatment(edit self, row: Row) {
     fail BadRow { message: "`last_dose` is before `first_dose`" }
   }
 
-  digits = required(row, "withholding_days")
-  withholding = digits.parse_digits(10) else fail BadRow {
-    message: "`withholding_days` is \"{digits}\", but has to be a whole number of days, 0 or more",
-  }
-
+  withholding = day_count(row, "withholding_days")
   if withholding >= last_day - last_dose {
     fail BadRow { message: "the withholding period runs past the year 9999" }
   }
 
-  cow.treatments.push(Treatment { line: row.line, drug, first_dose, last_dose, withholding })
+  after_calving = after_calving_of(row)
+  cow.treatments.push(Treatment {
+    line: row.line,
+    drug,
+    first_dose,
+    last_dose,
+    withholding,
+    after_calving,
+  })
+}
+
+// Its calving is filled in by `match_treatments`.
+fn after_calving_of(row: Row) -> AfterCalving? {
+  if not row.columns.has(after_calving_column) or cell(row, after_calving_column) is none {
+    return none
+  }
+
+  AfterCalving { days: day_count(row, after_calving_column) }
 }
 
 fn Herd.cow_of(self, row: Row) -> edit Cow fails BadRow {
@@ -304,6 +346,13 @@ fn date(row: Row, column: Str) -> Day {
   text = required(row, column)
   days.parse(text)
     else fail BadRow { message: "`{column}` is \"{text}\", but has to be a date, as YYYY-MM-DD" }
+}
+
+fn day_count(row: Row, column: Str) -> DayCount {
+  digits = required(row, column)
+  digits.parse_digits(10) else fail BadRow {
+    message: "`{column}` is \"{digits}\", but has to be a whole number of days, 0 or more",
+  }
 }
 
 fn required(row: Row, column: Str) -> Text {

@@ -216,6 +216,48 @@ test "a treatment's withholding is never guessed" {
     """
 }
 
+fn with_tubes(rows: Str, calvings: Str = "") -> Files {
+  treatments = "cow,drug,first_dose,last_dose,withholding_days,after_calving_days\n{rows}"
+  Files { ..with_rows(calvings: calvings), treatments }
+}
+
+test "a blank for days after calving is like no column at all" {
+  row = "7,pen,2025-01-01,2025-01-01,4"
+  expect parse(with_tubes("{row},{each("", " ")}")) == parse(with_rows(treatments: row))
+}
+
+test "a treatment waits for her first calving on or after its first dose" {
+  (first_dose, calving) = each(
+    ("2024-12-31", "2025-01-01"),
+    ("2025-01-01", "2025-01-01"),
+    ("2025-01-02", "2026-01-01"),
+    ("2026-01-02", "none"),
+  )
+  herd = parse(with_tubes("7,tube,{first_dose},2026-06-01,49,0", "7,2026-01-01\n7,2025-01-01"))
+  expect herd[0].treatments[0].after_calving
+    == AfterCalving { days: 0, calving: days.parse(calving) }
+}
+
+test "days after calving are never guessed" {
+  written = each("-1", "1.5", "4 days", "99999999999999999999")
+  expect problems_in(with_tubes("7,tube,2025-01-01,2025-01-01,49,{written}"))
+    == "treatments:2: `after_calving_days` is \"{written}\", but has to be a whole number of days, 0 or more"
+
+  treatments = "{File.treatments.columns},after_calving_days,After_Calving_Days"
+  expect problems_in(Files { ..with_rows(), treatments })
+    == "treatments:1: two columns are named `after_calving_days`"
+}
+
+test "days after calving have to leave a clear day, with or without their calving" {
+  (calvings, start) = each(("7,2025-03-01", "2025-03-01"), ("", "2025-01-01"))
+  most = last_day - day(start) - 1
+  expect problems_in(with_tubes("7,tube,2025-01-01,2025-01-01,49,{most}", calvings)) == ""
+
+  too_many = each(most + 1, Int.max_value())
+  expect problems_in(with_tubes("7,tube,2025-01-01,2025-01-01,49,{too_many}", calvings))
+    == "treatments:2: the days after calving run past the year 9999"
+}
+
 test "a row that's cut short is refused" {
   expect problems_in(with_rows(treatments: each("7,pen,2025-01-01", "7,\"pen")))
     .starts_with("treatments:2: ")

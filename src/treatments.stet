@@ -1,6 +1,6 @@
 // Treatments, and the days on which they keep a cow's milk out of the tank. Nothing here knows
 // about dry-offs, so a dry-off can't change a hold.
-import ./days { Day, last_day }
+import ./days { Day, DayCount, last_day }
 
 pub data Treatment {
   line: Int,  // Its line in the file, which tells it from an identical treatment.
@@ -13,7 +13,7 @@ pub data Treatment {
 
 // A second period, as on a dry cow tube's label.
 pub data AfterCalving {
-  days: Size,
+  days: DayCount,
 
   // The calving that it waits for, if the records have it. That may be after the day of the lists.
   calving: Day? = none,
