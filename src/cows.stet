@@ -9,9 +9,13 @@ pub data Cow {
   calvings: List<Calving> = [],
   breedings: List<Breeding> = [],
   treatments: List<Treatment> = [],
+  dry_offs: List<DryOff> = [],
 }
 
 pub data Calving { line: Int, date: Day }
+
+// Its date is the day of her last milking.
+pub data DryOff { line: Int, date: Day }
 
 pub data Breeding {
   line: Int,  // Its line in the file, which puts the breedings of one day in order.

@@ -54,6 +54,7 @@ fn perform(command: Command) {
   claim before io.with_stdout(_) {
     checker.compile never failed
       and records.parse never failed
+      and io.exists never failed
       and io.read_text never failed
       and report.lists never failed
   }
@@ -118,6 +119,7 @@ fn read_herd(folder: cli.File) -> List<Cow> {
     calvings: read_records(folder, :calvings),
     breedings: read_records(folder, :breedings),
     treatments: read_records(folder, :treatments),
+    dryoffs: if has_records(folder, :dryoffs) { read_records(folder, :dryoffs) } else { none },
   }
 
   records.parse(files) catch invalid {
@@ -130,12 +132,19 @@ fn read_herd(folder: cli.File) -> List<Cow> {
   }
 }
 
+// A link that leads nowhere counts, so that it's reported when it can't be read.
+fn has_records(folder: cli.File, file: records.File) -> Bool {
+  io.exists("{folder.path()}/{file.file_name()}") catch e { fail unreadable(e) }
+}
+
 fn read_records(folder: cli.File, file: records.File) -> Text {
   read_text("{folder.path()}/{file.file_name()}")
 }
 
 fn read_text(path: Path) -> Text {
-  io.read_text(path) catch e {
-    fail Stop { cause: :cannot_start, message: "herd: {e.unquoted()}" }
-  }
+  io.read_text(path) catch e { fail unreadable(e) }
+}
+
+fn unreadable(error: io.Error) -> Stop {
+  Stop { cause: :cannot_start, message: "herd: {error.unquoted()}" }
 }

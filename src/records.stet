@@ -1,8 +1,8 @@
-// Reads the four CSV files into cows. Each row is either kept or reported, since a list that's made
+// Reads the CSV files into cows. Each row is either kept or reported, since a list that's made
 // without one treatment looks just like a right one.
 import csv
 import unicode
-import ./cows { Breeding, Calving, Cow, Finding, PregnancyCheck }
+import ./cows { Breeding, Calving, Cow, DryOff, Finding, PregnancyCheck }
 import ./days { Day, DayCount, last_day }
 import ./line_breaks
 import ./treatments { AfterCalving, Treatment }
@@ -12,6 +12,7 @@ pub table File | columns: Str {
   calvings     | "cow,date"
   breedings    | "cow,date,sire,checked,result"
   treatments   | "cow,drug,first_dose,last_dose,withholding_days"
+  dryoffs      | "cow,date"
 }
 
 pub fn File.file_name(self) -> Text { "{@name}.csv" }
@@ -19,8 +20,36 @@ pub fn File.file_name(self) -> Text { "{@name}.csv" }
 // One more column of treatments.csv, which older folders don't have.
 const after_calving_column = "after_calving_days"
 
-// The text of each file.
-pub data Files { cows: Text, calvings: Text, breedings: Text, treatments: Text }
+// The text of each file. Older folders have no dryoffs.csv.
+pub data Files {
+  cows: Text,
+  calvings: Text,
+  breedings: Text,
+  treatments: Text,
+  dryoffs: Text? = none,
+}
+
+fn Files.text_of(self, file: File) -> Str? {
+  match file {
+    :cows => @cows
+    :calvings => @calvings
+    :breedings => @breedings
+    :treatments => @treatments
+    :dryoffs => try @dryoffs
+  }
+}
+
+data Columns { needed: List<Str>, optional: List<Str> = [] }
+
+// A folder with dry-offs has to have the column of days after calving. Otherwise it would be
+// ignored if it were misspelt, and holds would end early.
+fn Files.own_columns(self, file: File) -> Columns {
+  needed = file.columns.split(',').list()
+  if file is not :treatments { return Columns { needed } }
+  if @dryoffs is none { return Columns { needed, optional: [after_calving_column] } }
+
+  Columns { needed: needed + [after_calving_column] }
+}
 
 pub data Problem { file: File, line: Int, message: Text }
 pub data Invalid { problems: List<Problem> }
@@ -34,14 +63,15 @@ pub fn parse(files: Files) -> List<Cow> {
   }
 
   var herd = Herd {}
-  var problems = each_row(:cows, files.cows, row => herd.add_cow(row))
+  var problems = files.each_row(:cows, row => herd.add_cow(row))
 
   // Otherwise every record of a cow whose row is wrong would be reported too.
   if not problems.is_empty() { fail Invalid { problems } }
 
-  problems += each_row(:calvings, files.calvings, row => herd.add_calving(row))
-  problems += each_row(:breedings, files.breedings, row => herd.add_breeding(row))
-  problems += each_row(:treatments, files.treatments, row => herd.add_treatment(row))
+  problems += files.each_row(:calvings, row => herd.add_calving(row))
+  problems += files.each_row(:breedings, row => herd.add_breeding(row))
+  problems += files.each_row(:treatments, row => herd.add_treatment(row))
+  problems += files.each_row(:dryoffs, row => herd.add_dry_off(row))
 
   var all = herd.by_tag.values()
   for edit cow in all { problems += match_treatments(edit cow) }
@@ -132,12 +162,14 @@ fn event_days(cow: Cow, file: File) -> List<Day> {
     :breedings => cow.breedings.map(breeding => breeding.date)
       + cow.breedings.filter_map(breeding => breeding.pregnancy_check?.date)
     :treatments => cow.treatments.map(treatment => treatment.first_dose)
+    :dryoffs => cow.dry_offs.map(dry_off => dry_off.date)
   }
 }
 
 type Row { line: Int, columns: [Text], cells: [Text] } where cells.size == columns.size
 
-fn each_row(file: File, text: Str, add: fn(Row) fails BadRow) -> List<Problem> {
+fn Files.each_row(self, file: File, add: fn(Row) fails BadRow) -> List<Problem> {
+  text = @text_of(file) else return []
   var problems = List<Problem>()
   joins = joining_breaks(text)
   {
@@ -148,7 +180,7 @@ fn each_row(file: File, text: Str, add: fn(Row) fails BadRow) -> List<Problem> {
       return [Problem { file, line: reader.line, message: line_breaks.complaint(c) }]
     }
 
-    columns = columns_of(file, reader.row) catch e {
+    columns = columns_of(reader.row, @own_columns(file)) catch e {
       return [Problem { file, line: 1, message: e.message }]
     }
 
@@ -171,18 +203,19 @@ fn each_row(file: File, text: Str, add: fn(Row) fails BadRow) -> List<Problem> {
   problems
 }
 
-// Returns the names in the header, which has each of the file's own columns once.
-fn columns_of(file: File, header: [Text]) -> List<Text> {
+// Returns the names in the header, which has each of the file's own columns once, unless it's
+// optional and left out.
+fn columns_of(header: [Text], own: Columns) -> List<Text> {
   if may_hide_rows(header) { fail BadRow { message: runaway_quote } }
 
   names = header.map(name => unicode.name_key(name))
-  needed = file.columns.split(',').list()
-  optional: List<Str> = if file is :treatments { [after_calving_column] } else { [] }
-  for column in needed + optional {
+  for column in own.needed + own.optional {
     found = names.count(name => name == column)
     if found > 1 { fail BadRow { message: "two columns are named `{column}`" } }
-    if found == 0 and needed.has(column) {
-      fail BadRow { message: "there's no `{column}` column. The first row needs {file.columns}" }
+    if found == 0 and own.needed.has(column) {
+      fail BadRow {
+        message: "there's no `{column}` column. The first row needs {own.needed.join(",")}",
+      }
     }
   }
 
@@ -315,6 +348,12 @@ fn after_calving_of(row: Row) -> AfterCalving? {
   }
 
   AfterCalving { days: day_count(row, after_calving_column) }
+}
+
+fn Herd.add_dry_off(edit self, row: Row) {
+  edit cow = @cow_of(row)
+  day = date_in_life(row, "date", cow)
+  cow.dry_offs.push(DryOff { line: row.line, date: day })
 }
 
 fn Herd.cow_of(self, row: Row) -> edit Cow fails BadRow {

@@ -258,6 +258,40 @@ test "days after calving have to leave a clear day, with or without their calvin
     == "treatments:2: the days after calving run past the year 9999"
 }
 
+fn with_dry_offs(rows: Str, calvings: Str = "7,2024-06-01\n7,2025-06-01") -> Files {
+  Files { ..with_tubes("", calvings), dryoffs: "cow,date\n{rows}" }
+}
+
+test "a dry-off goes to its cow, and is warned of until its day comes" {
+  herd = parse(with_dry_offs("7,2026-04-01"))
+  expect herd[0].dry_offs == [DryOff { line: 2, date: day("2026-04-01") }]
+  expect future_warnings(herd, day("2026-04-01")).is_empty()
+  expect future_warnings(herd, day("2026-03-31")) == [
+    "dryoffs.csv has 1 event after 2026-03-31, which the lists leave out. The latest is cow 7's, on 2026-04-01",
+  ]
+}
+
+test "a dry-off's row is checked like any other" {
+  rows = "8,2026-04-01\n7,\n7,2023-02-28\n7,2027-06-02\n7\n7,2027-06-01"
+  expect problems_in(with_dry_offs(rows)) == """
+    dryoffs:2: cow 8 isn't in cows.csv
+    dryoffs:3: `date` is blank
+    dryoffs:4: `date` is before cow 7 was born, on 2023-03-01
+    dryoffs:5: `date` is after cow 7 left, on 2027-06-01
+    dryoffs:6: this row has 1 cell, but the first row has 2
+    """
+  expect problems_in(Files { ..with_tubes(""), dryoffs: "" })
+    == "dryoffs:1: there's no `cow` column. The first row needs cow,date"
+}
+
+test "with dryoffs.csv, the column of days after calving can't be left out or misspelt" {
+  treatments =
+    File.treatments.columns + each("", ",days_after_calving\n7,tube,2026-11-01,2026-11-01,49,4")
+  expect problems_in(Files { ..with_dry_offs(each("", "7,2026-11-01")), treatments })
+    == "treatments:1: there's no `after_calving_days` column. The first row needs "
+      + "cow,drug,first_dose,last_dose,withholding_days,after_calving_days"
+}
+
 test "a row that's cut short is refused" {
   expect problems_in(with_rows(treatments: each("7,pen,2025-01-01", "7,\"pen")))
     .starts_with("treatments:2: ")
@@ -405,6 +439,7 @@ table two_rows(file: File) -> (Str, Str) {
   :calvings   => ("7,2025-01-01", "7,2026-01-01")
   :breedings  => ("7,2025-01-01,,,", "7,2026-01-01,,,")
   :treatments => ("7,pen,2025-01-01,2025-01-01,4", "7,pen,2026-01-01,2026-01-01,4")
+  :dryoffs    => ("7,2025-01-01", "7,2026-01-01")
 }
 
 type Layout = notes_first | notes_last | short_rows
@@ -444,6 +479,7 @@ fn expect_both_rows_or_refusal(file: File, layout: Layout, notes: [Note], ending
     :calvings => Files { ..with_rows(), calvings: text }
     :breedings => Files { ..with_rows(), breedings: text }
     :treatments => Files { ..with_rows(), treatments: text }
+    :dryoffs => Files { ..with_dry_offs(""), dryoffs: text }
   }
 
   herd = parse(files) catch _ {

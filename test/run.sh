@@ -37,5 +37,27 @@ expect_text err "wrong.herd:1:20: can't add a count to a date"
 expect_exit 2 "$PROGRAM" run "$example/morning.herd" missing
 expect_text err 'no such file or folder'
 
+# A folder may lack dryoffs.csv, but one that can't be read is reported, whatever the query uses.
+echo 'list "All"' > all.herd
+mkdir farm
+for name in cows calvings breedings treatments; do cp "$example/records/$name.csv" farm; done
+expect_exit 0 "$PROGRAM" run all.herd farm
+
+expect_unreadable_dry_offs() {
+  expect_exit 2 "$PROGRAM" run all.herd farm
+  expect_text err farm/dryoffs.csv
+  rm -r farm/dryoffs.csv
+}
+
+printf 'cow,date\n\377' > farm/dryoffs.csv
+expect_unreadable_dry_offs
+mkdir farm/dryoffs.csv
+expect_unreadable_dry_offs
+echo cow,date > outside.csv
+for target in nowhere.csv ../nowhere.csv ../outside.csv; do
+  ln -s $target farm/dryoffs.csv
+  expect_unreadable_dry_offs
+done
+
 expect_exit 0 "$PROGRAM" --help
 expect_text out usage
