@@ -37,10 +37,31 @@ pub spec fn are_breedings_in_order(all: [Breeding]) -> Bool {
   }
 }
 
+// What has to be true of every cow before a list is made.
+pub spec fn Cow.is_consistent(self) -> Bool {
+  @has_calvings_apart() and @has_dry_offs_apart() and @has_treatments_matched()
+}
+
 // No two of her calvings are 1 to 30 days apart.
 pub spec fn Cow.has_calvings_apart(self) -> Bool {
   every later in @calvings {
     every earlier in @calvings { not (1 <= later.date - earlier.date <= 30) }
+  }
+}
+
+// Each dry-off comes after a calving, and of any two, a calving ends the earlier one's lactation.
+pub spec fn Cow.has_dry_offs_apart(self) -> Bool {
+  every later in @dry_offs { @starts_a_dry_period(later) }
+}
+
+// She calved before it, and has had no other dry-off since.
+pub spec fn Cow.starts_a_dry_period(self, dry_off: DryOff) -> Bool {
+  any calving in @calvings {
+    calving.date < dry_off.date and every other in @dry_offs {
+      other.date <= calving.date
+        or other.date > dry_off.date
+        or (other.date == dry_off.date and other.line >= dry_off.line)
+    }
   }
 }
 

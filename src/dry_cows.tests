@@ -1,5 +1,5 @@
 // Runs the whole command over a farm that dries its cows off, and gives them dry cow tubes.
-import server/scenarios { CommandResult, run_command }
+import server/scenarios { CommandResult, run_command, write_file }
 import ./main
 
 const cows = """
@@ -13,7 +13,7 @@ const cows = """
   """
 
 // The rows below each header.
-data Farm { calvings: Text, treatments: Text = "" }
+data Farm { calvings: Text, treatments: Text = "", dry_offs: Text? = none }
 
 fn Farm.run(self, query: Str, options: Str = "--on 2027-01-06") -> CommandResult {
   calvings = "cow,date\n{@calvings}"
@@ -27,6 +27,7 @@ fn Farm.run(self, query: Str, options: Str = "--on 2027-01-06") -> CommandResult
   ]
   var result = CommandResult {}
   scenarios.run(main.main, autostart: false, files: files, () => {
+    if @dry_offs is some(rows) { write_file("r/dryoffs.csv", "cow,date\n{rows}") }
     result = run_command("run q r {options}")
   })
 
@@ -50,4 +51,28 @@ test "a calving on the day of the first dose counts, and later calvings don't" w
     """
   expect farm.run(`list "Treated" where any(lactations.treatments) show on_hold, milk_clear_on`)
     == CommandResult { stdout }
+}
+
+test "a second dry-off gives no lists, even for a day before it" with scenarios {
+  farm = Farm {
+    calvings: "101,2025-01-10\n101,2026-01-10\n",
+    dry_offs: "101,2026-11-20\n101,2025-11-10\n101,2026-11-10\n",
+  }
+
+  expect farm.run(`list "All"`, "--on 2025-06-01") == CommandResult {
+    exit_code: 1,
+    stderr: "r/dryoffs.csv:2: cow 101 was already dried off in this lactation, on 2026-11-10\n",
+  }
+}
+
+test "a dry-off on the day of her first calving gives no lists" with scenarios {
+  farm = Farm {
+    calvings: "101,2026-01-10\n102,2026-01-10\n",
+    dry_offs: "101,2026-01-11\n102,2026-01-10\n",
+  }
+
+  expect farm.run(`list "All"`) == CommandResult {
+    exit_code: 1,
+    stderr: "r/dryoffs.csv:3: cow 102 has no earlier calving, so she can't be dried off\n",
+  }
 }

@@ -111,7 +111,7 @@ fn local_today() -> Day {
 
 fn read_herd(folder: cli.File) -> List<Cow> {
   claim if succeeds {
-    every cow in result { cow.has_calvings_apart() and cow.has_treatments_matched() }
+    every cow in result { cow.is_consistent() }
   }
 
   files = records.Files {

@@ -59,7 +59,7 @@ type BadRow { message: Text }
 // Returns the cows, or fails with every problem that it finds.
 pub fn parse(files: Files) -> List<Cow> {
   claim if succeeds {
-    every cow in result { cow.has_calvings_apart() and cow.has_treatments_matched() }
+    every cow in result { cow.is_consistent() }
   }
 
   var herd = Herd {}
@@ -76,6 +76,12 @@ pub fn parse(files: Files) -> List<Cow> {
   var all = herd.by_tag.values()
   for edit cow in all { problems += match_treatments(edit cow) }
   problems += all.flat_map(cow => close_calvings(cow))
+
+  // Otherwise a dry-off could be blamed for a calving that's mistyped.
+  if not problems.any(problem => problem.file is :calvings) {
+    problems += all.flat_map(cow => misplaced_dry_offs(cow))
+  }
+
   if not problems.is_empty() {
     fail Invalid { problems: problems.sorted_by(problem => (Int(problem.file), problem.line)) }
   }
@@ -112,6 +118,27 @@ fn latest_before(dates: [Day], limit: Day) -> Day? {
   proved require dates.is_sorted()
 
   dates.get(dates.partition_point(day => day < limit) - 1)
+}
+
+// Returns a problem for each of her dry-offs that's in lactation 0, or isn't its lactation's first.
+fn misplaced_dry_offs(cow: Cow) -> List<Problem> {
+  claim result.is_empty() == cow.has_dry_offs_apart()
+
+  dates = calving_dates(cow)
+  in_order = cow.dry_offs.sorted_by(dry_off => (dry_off.date, dry_off.line))
+  cow.dry_offs.filter_map(dry_off => {
+    message = match latest_before(dates, dry_off.date) {
+      none => "cow {cow.tag} has no earlier calving, so she can't be dried off"
+      some(calved) => {
+        first = in_order[in_order.partition_point(each => each.date <= calved)]
+        if first == dry_off { return none }
+
+        "cow {cow.tag} was already dried off in this lactation, on {days.format(first.date)}"
+      }
+    }
+
+    Problem { file: :dryoffs, line: dry_off.line, message }
+  })
 }
 
 // Gives each treatment with days after calving the calving that it waits for. Returns a problem for

@@ -284,6 +284,58 @@ test "a dry-off's row is checked like any other" {
     == "dryoffs:1: there's no `cow` column. The first row needs cow,date"
 }
 
+test "a dry-off needs an earlier calving, and has to be its lactation's first" {
+  rows = "7,2026-04-20\n7,2025-06-01\n7,2026-04-10\n7,2026-04-10\n7,2024-06-01\n7,2024-05-01"
+  expect problems_in(with_dry_offs(rows)) == """
+    dryoffs:2: cow 7 was already dried off in this lactation, on 2026-04-10
+    dryoffs:5: cow 7 was already dried off in this lactation, on 2026-04-10
+    dryoffs:6: cow 7 has no earlier calving, so she can't be dried off
+    dryoffs:7: cow 7 has no earlier calving, so she can't be dried off
+    """
+}
+
+test "those two checks wait for calvings.csv to be right, and for no other file" {
+  rows = "7,2024-01-01\n7,2026-04-10\n7,2026-04-11\n7,"
+  calvings = "7,2025-06-01\n" + each("8,2024-06-01", "7,2025-06-02", "7")
+  found = problems_in(with_dry_offs(rows, calvings))
+  expect found.starts_with("calvings:3: ") and found.lines()[1..] == ["dryoffs:5: `date` is blank"]
+  expect problems_in(Files { ..with_dry_offs(rows), breedings: "" }).count("dryoffs:") == 3
+}
+
+type Year = Int where 0 <= it <= 2
+type Shift = Int where -1 <= it <= 1
+
+test "just the dry-offs in lactation 0, or after their lactation's first, are reported" (
+  years: List<(Tag, Year)>,
+  picks: List<(Tag, Year, Shift)>,
+) {
+  calvings = years.map(((tag, year)) => (tag, day("2024-06-01") + 365 * year))
+  rows = picks.map(((tag, year, shift)) => (tag, day("2024-06-01") + 365 * year + shift))
+  var expected = List<Text>()
+  for at, row in rows {
+    number = calvings_before(calvings, row)
+    fellows = rows.filter(other => other.0 == row.0 and calvings_before(calvings, other) == number)
+    first = try fellows.min()
+    start = "dryoffs:{at + 2}: cow {row.0}"
+    if number == 0 {
+      expected.push("{start} has no earlier calving, so she can't be dried off")
+    } else if rows.find(first) != at {
+      expected.push("{start} was already dried off in this lactation, on {days.format(first.1)}")
+    }
+  }
+
+  files = with_dry_offs(as_rows(rows), as_rows(calvings))
+  expect problems_in(Files { ..files, cows: "{files.cows}\n8,2023-03-01," }) == expected.join("\n")
+}
+
+fn calvings_before(calvings: [(Tag, Int)], event: (Tag, Int)) -> Int {
+  calvings.count(((tag, calved)) => tag == event.0 and calved < event.1)
+}
+
+fn as_rows(events: [(Tag, Int)]) -> Text {
+  events.map(((tag, on)) => "{tag},{days.format(on)}").join("\n")
+}
+
 test "with dryoffs.csv, the column of days after calving can't be left out or misspelt" {
   treatments =
     File.treatments.columns + each("", ",days_after_calving\n7,tube,2026-11-01,2026-11-01,49,4")

@@ -27,7 +27,7 @@ type Rank = (Text, Int, Text)
 // Returns these lists of the program's, as they stand on this day.
 pub fn lists(program: Program, queries: [Query], herd: [Cow], today: Day) -> Text {
   proved require every query in queries { program.queries.has(query) }
-  proved require every cow in herd { cow.has_calvings_apart() and cow.has_treatments_matched() }
+  proved require every cow in herd { cow.is_consistent() }
 
   var rows = List.filled(queries.size, List<Row>()), herd_size = 0
   for cow in herd {
