@@ -71,6 +71,15 @@ test "a name is defined once, above its uses" {
   }
 }
 
+test "the names for dry cows are built in, and each has its own record" {
+  expect verdict("milking or dry") == "a yes-or-no test"
+  expect verdict("previous.dried_off + last(holds).after_calving") == "a date"
+  expect verdict("previous.dry") == "dry: a lactation has no `dry`"
+
+  name = each("dry", "milking", "dried_off", "after_calving")
+  expect mistake_in("let {name} = 1") == "{name}: `{name}` is a built-in name"
+}
+
 test "each part of a list is checked" {
   expect mistake_in("list \"A\" where age")
     == "age: this has to be a yes-or-no test, but it's a duration"

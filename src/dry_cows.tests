@@ -76,3 +76,109 @@ test "a dry-off on the day of her first calving gives no lists" with scenarios {
     stderr: "r/dryoffs.csv:3: cow 102 has no earlier calving, so she can't be dried off\n",
   }
 }
+
+test "she's dry from the day after a dry-off through the day before she calves" with scenarios {
+  farm = Farm {
+    calvings: "101,2026-01-10\n101,2027-01-06\n102,2026-02-19\n103,2026-03-01\n104,2026-03-10\n"
+      + "106,2025-12-01\n106,2026-12-20\n",
+    dry_offs: "101,2026-11-10\n102,2027-01-05\n103,2027-01-06\n104,2027-01-07\n106,2026-12-20\n",
+  }
+
+  stdout = """
+    Lists for 2027-01-06, with 6 cows in the herd
+
+    All: 6 cows
+    cow  milking  dry  dried_off   last time
+    101  yes      no   -           2026-11-10
+    102  no       yes  2027-01-05  -
+    103  yes      no   2027-01-06  -
+    104  yes      no   -           -
+    105  no       no   -           -
+    106  yes      no   -           2026-12-20
+
+    """
+  stderr = "herd: warning: dryoffs.csv has 1 event after 2027-01-06, which the lists leave out. "
+    + "The latest is cow 104's, on 2027-01-07\n"
+  expect farm.run(`list "All" show milking, dry, dried_off, previous.dried_off as "last time"`)
+    == CommandResult { stdout, stderr }
+}
+
+const tubed_farm = Farm {
+  calvings: """
+    101,2026-01-10
+    102,2026-01-10
+    103,2026-01-10
+    104,2026-01-10
+    105,2026-01-10
+    106,2026-01-10
+    101,2027-01-02
+    102,2027-01-01
+    103,2026-12-28
+    104,2027-01-08
+    105,2027-01-02
+    106,2027-01-06
+    """,
+  treatments: """
+    101,tube,2026-11-01,2026-11-01,49,4
+    102,tube,2026-11-01,2026-11-01,49,4
+    103,tube,2026-11-25,2026-11-25,49,4
+    104,tube,2026-11-01,2026-11-01,49,4
+    104,penicillin,2026-12-01,2026-12-03,4,
+    105,tube,2026-11-01,2026-11-01,49,
+    106,tube,2026-11-01,2026-11-01,49,0
+    """,
+  dry_offs: """
+    101,2026-11-01
+    102,2026-11-01
+    103,2026-11-25
+    104,2026-11-01
+    105,2026-11-01
+    106,2026-11-01
+    """,
+}
+
+test "a hold lasts through the later of its two periods, with or without dry-offs" with scenarios {
+  query = `list "All" show on_hold, milk_clear_on, count(treatments) as "treated", holds.after_calving as "after"`
+  stdout = """
+    Lists for 2027-01-06, with 6 cows in the herd
+
+    All: 6 cows
+    cow  on_hold  milk_clear_on  treated  after
+    101  yes      2027-01-07           1  4 days
+    102  no       2027-01-06           1  -
+    103  yes      2027-01-14           1  4 days
+    104  yes      -                    2  4 days
+    105  no       2026-12-21           0  -
+    106  yes      2027-01-07           1  0 days
+
+    """
+  stderr = "herd: warning: calvings.csv has 1 event after 2027-01-06, which the lists leave out. "
+    + "The latest is cow 104's, on 2027-01-08\n"
+  expect tubed_farm.run(query) == CommandResult { stdout, stderr }
+  expect Farm { ..tubed_farm, dry_offs: none }.run(query) == CommandResult { stdout, stderr }
+}
+
+test "a calving that's yet to come gives a held cow no clear day" with scenarios {
+  query = """
+    list "Dump milk" where on_hold and milking show milk_clear_on
+    list "Held, not milked" where on_hold and not milking show last(holds).clear_on as "clear"
+    """
+  stdout = """
+    Lists for 2027-01-01, with 6 cows in the herd
+
+    Dump milk: 2 cows
+    cow  milk_clear_on
+    102  2027-01-06
+    103  2027-01-14
+
+    Held, not milked: 3 cows
+    cow  clear
+    101  -
+    104  -
+    106  -
+
+    """
+  stderr = "herd: warning: calvings.csv has 4 events after 2027-01-01, which the lists leave out. "
+    + "The latest is cow 104's, on 2027-01-08\n"
+  expect tubed_farm.run(query, "--on 2027-01-01") == CommandResult { stdout, stderr }
+}

@@ -8,6 +8,8 @@ pub table Field  | owner: Kind? | type_of: Type {
   cow            | none         | :one(:text)
   born           | none         | :one(:date)
   age            | none         | :one(:duration)
+  milking        | none         | :one(:truth)
+  dry            | none         | :one(:truth)
   on_hold        | none         | :one(:truth)
   holds          | none         | :many(:treatment)
   milk_clear_on  | none         | :one(:date)
@@ -16,6 +18,7 @@ pub table Field  | owner: Kind? | type_of: Type {
   lactation      | :lactation   | :one(:count)
   started        | :lactation   | :one(:date)
   calved         | :lactation   | :one(:date)
+  dried_off      | :lactation   | :one(:date)
   ended          | :lactation   | :one(:date)
   length         | :lactation   | :one(:duration)
   breedings      | :lactation   | :many(:breeding)

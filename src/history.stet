@@ -3,7 +3,7 @@ import ./cows { Breeding, Cow, Finding }
 import ./days { Day }
 import ./fields { Field }
 import ./lactations { Lactation, is_since_last_calving }
-import ./meanings { are_her_holds, is_meaning_of }
+import ./meanings { are_her_holds, has_calved, is_dry_on, is_meaning_of }
 import ./treatments { Treatment, has_no_clear_day, is_over_by, is_waiting, spoils_milk }
 import ./typing { Scope }
 import ./values { Value }
@@ -96,6 +96,16 @@ pub fn History.value_of(self, field: Field, focus: Focus) -> Value {
     }
   }
 
+  // No dry-off from before she last calved, or from that day, keeps her off a list of milking cows.
+  claim if field is :milking {
+    every calving in @cow.calvings {
+      if calving.date <= @today
+          and every each in @cow.dry_offs { each.date <= calving.date or each.date >= @today } {
+        result == :truth(true)
+      }
+    }
+  }
+
   lactation = @lactations[focus.lactation]
   started = lactation.calved else @cow.born
   match field {
@@ -103,6 +113,8 @@ pub fn History.value_of(self, field: Field, focus: Focus) -> Value {
     :cow => :text(@cow.tag)
     :born => :date(@cow.born)
     :age => :duration(@today - @cow.born)
+    :milking => :truth(@is_milking())
+    :dry => :truth(@is_dry())
     :on_hold => :truth(treatments.is_on_hold(@cow.treatments, @today))
     :holds => @holds()
     :milk_clear_on => date_or_missing(treatments.milk_clear_on(@cow.treatments, @today))
@@ -113,6 +125,7 @@ pub fn History.value_of(self, field: Field, focus: Focus) -> Value {
     :lactation => :count(focus.lactation)
     :started => :date(started)
     :calved => date_or_missing(lactation.calved)
+    :dried_off => date_or_missing(lactation.dried_off)
     :ended => date_or_missing(lactation.ended)
     :length => :duration((lactation.ended else @today) - started)
     :breedings => :series(:breeding, lactation.breedings.map(breeding => Value.breeding(breeding)))
@@ -138,11 +151,26 @@ pub fn History.value_of(self, field: Field, focus: Focus) -> Value {
   }
 }
 
+fn History.current(self) -> read Lactation { @lactations[@lactations.size - 1] }
+
+fn History.is_milking(self) -> Bool {
+  // A cow that has calved is either milking or dry, and a heifer is neither.
+  claim if has_calved(@cow, @today) { result != @is_dry() } else { not result and not @is_dry() }
+
+  @current().calved is not none and not @is_dry()
+}
+
+fn History.is_dry(self) -> Bool {
+  claim result == is_dry_on(@cow, @today)
+
+  @current().calved is not none and @current().dried_off is some(day) and day < @today
+}
+
 fn History.holds(self) -> Value {
   claim result is :series(:treatment, items) and are_her_holds(items, @cow, @today)
   claim result.has_type(:many(:treatment))
 
-  current = @lactations[@lactations.size - 1]
+  current = @current()
   held = treatments.holds(current.treatments, @today)
   prove lactations.has_its_treatments(current, @cow, @today) and current.ended is none
   prove current.calved is not some(start) or start <= @today

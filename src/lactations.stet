@@ -6,6 +6,7 @@ import ./treatments { Treatment, are_treatments_in_order, spoils_milk }
 pub data Lactation {
   calved: Day?,  // This is none for the lactation that starts at her birth.
   ended: Day?,   // The day of the next calving, or none for the current lactation.
+  dried_off: Day? = none,
   breedings: List<Breeding>,
   treatments: List<Treatment>,
 }
@@ -19,6 +20,7 @@ pub fn of(cow: Cow, today: Day) -> List<Lactation> {
   claim are_divided_at_calvings(result, cow, today)
   claim every lactation in result { has_its_breedings(lactation, cow, today) }
   claim every lactation in result { has_its_treatments(lactation, cow, today) }
+  claim every lactation in result { has_its_dry_off(lactation, cow, today) }
   claim every lactation in result {
     are_breedings_in_order(lactation.breedings) and are_treatments_in_order(lactation.treatments)
   }
@@ -147,6 +149,23 @@ pub spec fn has_its_treatments(lactation: Lactation, cow: Cow, today: Day) -> Bo
   }
 }
 
+// It has the first dry-off of its days so far, if there's one. A dry-off belongs to a lactation as
+// a breeding does.
+pub spec fn has_its_dry_off(lactation: Lactation, cow: Cow, today: Day) -> Bool {
+  (every each in cow.dry_offs {
+    if each.date <= today and lactation.has_breedings_of(each.date) {
+      lactation.dried_off is some(day) and day <= each.date
+    }
+  })
+    and if lactation.dried_off is some(day) {
+      day <= today
+        and lactation.has_breedings_of(day)
+        and any each in cow.dry_offs { each.date == day }
+    } else {
+      true
+    }
+}
+
 spec fn Lactation.is_spoiled_by(self, treatment: Treatment, today: Day) -> Bool {
   any day: Day {
     day <= today and @has_milk_of(day) and spoils_milk(treatment, day)
@@ -196,10 +215,8 @@ fn calvings_by(cow: Cow, today: Day) -> List<Day> {
 }
 
 fn between(cow: Cow, calved: Day?, ended: Day?, today: Day) -> Lactation {
-  // A breeding on the day of a calving belongs to the lactation that ends.
-  breedings = cow.breedings.filter(breeding => {
-    (calved is not some(start) or start < breeding.date) and breeding.date <= (ended else today)
-  })
+  breedings = cow.breedings.filter(breeding => is_between(breeding.date, calved, ended else today))
+  dry_offs = cow.dry_offs.filter(dry_off => is_between(dry_off.date, calved, ended else today))
 
   // A treatment belongs to each lactation in which it holds her milk for a day or more, and the day
   // of a calving is the new lactation's. So a query that works out withholding for itself, from the
@@ -216,7 +233,13 @@ fn between(cow: Cow, calved: Day?, ended: Day?, today: Day) -> Lactation {
   Lactation {
     calved,
     ended,
+    dried_off: dry_offs.min_by(dry_off => dry_off.date)?.date,
     breedings: breedings.sorted_by(breeding => (breeding.date, breeding.line)),
     treatments: treatments.sorted_by(treatment => (treatment.first_dose, treatment.line)),
   }
+}
+
+// A breeding or a dry-off on the day of a calving belongs to the lactation that ends.
+fn is_between(day: Day, calved: Day?, last: Day) -> Bool {
+  (calved is not some(start) or start < day) and day <= last
 }

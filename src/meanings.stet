@@ -19,6 +19,8 @@ pub spec fn is_meaning_of(value: Value, field: Field, history: History, focus: F
     :cow => value == :text(cow.tag)
     :born => value == :date(cow.born)
     :age => value is :duration(age) and cow.born + age == today
+    :milking => value == :truth(has_calved(cow, today) and not is_dry_on(cow, today))
+    :dry => value == :truth(is_dry_on(cow, today))
     :on_hold => value == :truth(any each in cow.treatments { spoils_milk(each, today) })
     :holds => value is :series(:treatment, items) and are_her_holds(items, cow, today)
     :milk_clear_on => is_milk_clear_on(value, cow, today)
@@ -30,6 +32,7 @@ pub spec fn is_meaning_of(value: Value, field: Field, history: History, focus: F
     :lactation => value == :count(number)
     :started => value == :date(started)
     :calved => is_optional_date(value, lactation.calved)
+    :dried_off => is_optional_date(value, lactation.dried_off)
     :ended => is_optional_date(value, lactation.ended)
     :length => value is :duration(length) and started + length == (lactation.ended else today)
     :breedings => value is :series(:breeding, items)
@@ -72,6 +75,18 @@ pub spec fn is_meaning_of(value: Value, field: Field, history: History, focus: F
       } else {
         value is :date(clear) and spoils_milk(given, clear - 1) and not spoils_milk(given, clear)
       }
+  }
+}
+
+pub spec fn has_calved(cow: Cow, today: Day) -> Bool {
+  any calving in cow.calvings { calving.date <= today }
+}
+
+// It's the day after a dry-off or later, and she hasn't calved again. A heifer is never dry.
+pub spec fn is_dry_on(cow: Cow, today: Day) -> Bool {
+  has_calved(cow, today) and any dry_off in cow.dry_offs {
+    dry_off.date < today
+      and every calving in cow.calvings { not (dry_off.date <= calving.date <= today) }
   }
 }
 
