@@ -4,6 +4,7 @@ import ./fields { Field }
 import ./parser
 import ./source { Mistake, Span }
 import ./syntax { Definition, Expression, Name, Query, Statement }
+import ./tokens
 import ./types { Arithmetic, Comparison, Kind, Type }
 import ./typing { Scope, are_well_typed, is_well_typed, type_in }
 import ./typos
@@ -12,6 +13,7 @@ import ./typos
 pub type Program {
   pub readonly definitions: Map<Text, Defined> = Map(),
   pub readonly queries: List<Query> = [],
+  pub readonly needs_dry_offs: Bool,
 }
   claim are_well_typed(@definitions)
   claim every query in @queries { is_well_typed(@definitions, query) }
@@ -26,8 +28,8 @@ pub fn compile(text: Str) -> Program {
       and every statement in statements { result.has(statement) }
   }
 
-  var program = Program {}
   statements = parser.parse(text)
+  var program = Program { needs_dry_offs: asks_about_dry_offs(text) }
   for at, statement in statements {
     invariant every earlier in statements[..at] { program.has(earlier) }
 
@@ -46,6 +48,13 @@ pub fn compile(text: Str) -> Program {
   }
 
   program
+}
+
+// A built-in name can't be reused, so each word that spells one is a use of it.
+fn asks_about_dry_offs(text: Str) -> Bool {
+  tokens.split(text).any(token => {
+    token.form is :word(word) and Field.from_name(word) is some(field) and field.needs_dry_offs()
+  })
 }
 
 spec fn Program.has(self, statement: Statement) -> Bool {

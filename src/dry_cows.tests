@@ -182,3 +182,25 @@ test "a calving that's yet to come gives a held cow no clear day" with scenarios
     + "The latest is cow 104's, on 2027-01-08\n"
   expect tubed_farm.run(query, "--on 2027-01-01") == CommandResult { stdout, stderr }
 }
+
+test "dryoffs.csv is needed if any list or definition uses it, even one that isn't run"
+    with scenarios {
+  rest = each(
+    `list "Resting" where dry`,
+    `list "B" show not milking`,
+    `list "B" sort by previous.dried_off`,
+    "let unused = lactations where dried_off is missing",
+  )
+  query = "list \"Held\" where on_hold\n{rest}\n"
+  options = "--on 2027-01-06 --list Held"
+  farm = Farm { calvings: "101,2026-01-10\n" }
+  expect farm.run(query, options)
+    == CommandResult { exit_code: 2, stderr: "herd: r/dryoffs.csv: no such file or folder\n" }
+  expect Farm { ..farm, dry_offs: "" }.run(query, options).exit_code == 0
+}
+
+test "a comment, a text, a longer name or `after_calving` doesn't need dryoffs.csv" with scenarios {
+  query =
+    `let dry_tubes = holds where drug = "dry" list "milking" show dry_tubes.after_calving # dry`
+  expect Farm { calvings: "" }.run(query).exit_code == 0
+}

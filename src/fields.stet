@@ -37,4 +37,7 @@ pub table Field  | owner: Kind? | type_of: Type {
   clear_on       | :treatment   | :one(:date)
 }
 
+// Without dryoffs.csv, these would say that no cow is ever dry.
+pub fn Field.needs_dry_offs(self) -> Bool { self is :milking | :dry | :dried_off }
+
 expect Field.all.all(field => field.owner?.is_record() else true)

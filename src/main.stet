@@ -81,7 +81,7 @@ fn run(text: Str, folder: cli.File, options: RunOptions) -> Text {
   program = checker.compile(text)
   queries = chosen_queries(program, options.list)
   today = if options.on is some(date) { date.day_number() } else { local_today() }
-  herd = read_herd(folder)
+  herd = read_herd(folder, program.needs_dry_offs)
   for warning in records.future_warnings(herd, today) {
     io.print_error("herd: warning: {printf.replace_control_chars(warning)}")
   }
@@ -109,7 +109,7 @@ fn local_today() -> Day {
   here.to_local(Clock.now()).date.day_number()
 }
 
-fn read_herd(folder: cli.File) -> List<Cow> {
+fn read_herd(folder: cli.File, needs_dry_offs: Bool) -> List<Cow> {
   claim if succeeds {
     every cow in result { cow.is_consistent() }
   }
@@ -119,7 +119,11 @@ fn read_herd(folder: cli.File) -> List<Cow> {
     calvings: read_records(folder, :calvings),
     breedings: read_records(folder, :breedings),
     treatments: read_records(folder, :treatments),
-    dryoffs: if has_records(folder, :dryoffs) { read_records(folder, :dryoffs) } else { none },
+    dryoffs: if needs_dry_offs or has_records(folder, :dryoffs) {
+      read_records(folder, :dryoffs)
+    } else {
+      none
+    },
   }
 
   records.parse(files) catch invalid {
