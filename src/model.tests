@@ -7,7 +7,12 @@ import ./main
 type Tag = Int where 1 <= it <= 3
 
 // Day 1 is January 1, 2027.
-type Event = calving | breeding(Check?) | treatment(more_doses: Int, withholding: Int)
+type Event =
+  | calving
+  | dry_off
+  | breeding(Check?)
+  | treatment(more_doses: Int, withholding: Int, after_calving: Int?)
+
 data Check { days_later: Int, is_pregnant: Bool }
 data Entry { tag: Tag, day: Int, event: Event }
 
@@ -22,10 +27,21 @@ fn Stay.includes(self, day: Int) -> Bool { @born <= day and day <= (@left else d
 
 // A sire or a drug is named after its entry's position in the diary, so that order shows.
 data Service { entry: Int, day: Int, checked: Int? = none, is_pregnant: Bool = false }
-data Hold { entry: Int, first_dose: Int, days_to_dump: Int }  // That includes today.
+
+data Hold {
+  entry: Int,
+  first_dose: Int,
+  days_to_dump: Int,      // That includes today.
+  once_she_calves: Int?,  // The days to dump after her calving. They're rubbed out when it comes.
+}
+
+type Pen = heifers | milking | dry
 
 data Chalkboard {
   calvings: Int = 0,
+  pen: Pen = :heifers,
+  dried_off: Int? = none,
+  dried_off_last_time: Int? = none,
   services: List<Service> = [],
   services_last_time: List<Service> = [],
   holds: List<Hold> = [],
@@ -37,23 +53,31 @@ fn chalkboard(diary: [Entry], tag: Tag, today: Int) -> Chalkboard {
   var board = Chalkboard {}
   for day in 1..=today {
     for edit hold in board.holds { hold.days_to_dump -= 1 }
-    board.holds.retain(hold => hold.days_to_dump > 0)
+    board.holds.retain(hold => hold.days_to_dump > 0 or hold.once_she_calves is not none)
+    if board.dried_off == day - 1 { board.pen = :dry }
 
     todays = List
       .filled_by(diary.size, entry => Int(entry))
       .filter(entry => diary[entry].tag == tag and diary[entry].day == day)
     for entry in todays {
       if diary[entry].event is :breeding(_) { board.services.push(Service { entry, day }) }
+      if diary[entry].event is :dry_off { board.dried_off = day }
     }
 
-    if todays.any(entry => diary[entry].event is :calving) { board.calve() }
+    calves = todays.any(entry => diary[entry].event is :calving)
+    if calves { board.calve() }
 
     for entry in todays {
-      if diary[entry].event is :treatment(more_doses, withholding) {
-        hold = Hold { entry, first_dose: day, days_to_dump: 1 + more_doses + withholding }
+      if diary[entry].event is :treatment(more_doses, withholding, once_she_calves) {
+        days_to_dump = 1 + more_doses + withholding
+        hold = Hold { entry, first_dose: day, days_to_dump, once_she_calves }
         board.holds.push(hold)
         board.treatments.push(hold)
       }
+    }
+
+    if calves {
+      for edit hold in board.holds { hold.note_calving() }
     }
 
     for edit service in board.services { service.note_check(diary, day) }
@@ -64,8 +88,14 @@ fn chalkboard(diary: [Entry], tag: Tag, today: Int) -> Chalkboard {
 
 fn Chalkboard.calve(edit self) {
   @calvings += 1
+  @pen = :milking
+  @dried_off_last_time = @dried_off.take()
   @services_last_time = replace(edit @services, [])
   @treatments_last_time = replace(edit @treatments, @holds)
+}
+
+fn Hold.note_calving(edit self) {
+  if @once_she_calves.take() is some(days) { @days_to_dump = max(@days_to_dump, 1 + days) }
 }
 
 fn Service.note_check(edit self, diary: [Entry], day: Int) {
@@ -79,6 +109,9 @@ const queries = """
   let service = last(breedings)
   list "Hold" where on_hold show count(holds), milk_clear_on, holds.drug
   list "Hold by hand" where any(treatments where clear_on > today) show max(treatments.clear_on)
+  list "Waiting" where any(treatments where clear_on is missing) show (holds where clear_on is missing).after_calving
+  list "Milking" where milking show dried_off, previous.dried_off
+  list "Dry" where dry show dried_off, previous.dried_off
   list "Counts" show lactation, count(breedings), count(previous.breedings), count(treatments), age
   list "Sires" show breedings.sire, "|", previous.breedings.sire
   list "Drugs" show treatments.first_dose, "|", previous.treatments.drug
@@ -89,7 +122,12 @@ const queries = """
 
 // Returns what follows her tag on each list, or none for a list that she isn't on.
 fn cells(board: Chalkboard, born: Int, today: Int) -> List<(Text, Text?)> {
-  clear_on = board.holds.map(hold => hold.days_to_dump).max().map(longest => date(today + longest))
+  waiting =
+    board.holds.filter_map(hold => hold.once_she_calves).map(days => days.with_noun("day", "days"))
+  running = board.holds.filter(hold => hold.once_she_calves is none)
+  known_end = running.map(hold => today + hold.days_to_dump).max()
+  clear_on = date_or_dash(if waiting.is_empty() { known_end } else { none })
+  dry_offs = "{date_or_dash(board.dried_off)} {date_or_dash(board.dried_off_last_time)}"
   counts =
     "{board.calvings} {board.services.size} {board.services_last_time.size} {board.treatments.size}"
   first_doses = series(board.treatments.map(hold => date(hold.first_dose)))
@@ -103,8 +141,14 @@ fn cells(board: Chalkboard, born: Int, today: Int) -> List<(Text, Text?)> {
   }
 
   [
-    ("Hold", clear_on.map(day => "{board.holds.size} {day} {drugs(board.holds)}")),
-    ("Hold by hand", clear_on),
+    (
+      "Hold",
+      row_if(not board.holds.is_empty(), "{board.holds.size} {clear_on} {drugs(board.holds)}"),
+    ),
+    ("Hold by hand", known_end.map(day => date(day))),
+    ("Waiting", row_if(not waiting.is_empty(), series(waiting))),
+    ("Milking", row_if(board.pen is :milking, dry_offs)),
+    ("Dry", row_if(board.pen is :dry, dry_offs)),
     ("Counts", "{counts} {(today - born).with_noun("day", "days")}"),
     ("Sires", "{sires(board.services)} | {sires(board.services_last_time)}"),
     ("Drugs", "{first_doses} | {drugs(board.treatments_last_time)}"),
@@ -113,6 +157,11 @@ fn cells(board: Chalkboard, born: Int, today: Int) -> List<(Text, Text?)> {
   ]
 }
 
+fn row_if(is_listed: Bool, row: Str) -> Text? {
+  if is_listed { row } else { none }
+}
+
+fn date_or_dash(day: Int?) -> Text { day.map(known => date(known)) else "-" }
 fn sires(services: [Service]) -> Text { series(services.map(service => "sire{service.entry}")) }
 fn drugs(holds: [Hold]) -> Text { series(holds.map(hold => "drug{hold.entry}")) }
 
@@ -150,7 +199,8 @@ fn printed_lines(diary: [Entry], visit: Stay, today: Int) -> List<Text> {
   var cows = "cow,born,left\n"
   var calvings = "cow,date\n"
   var breedings = "cow,date,sire,checked,result\n"
-  var treatments = "cow,drug,first_dose,last_dose,withholding_days\n"
+  var treatments = "cow,drug,first_dose,last_dose,withholding_days,after_calving_days\n"
+  var dry_offs = "cow,date\n"
   for tag in reverse 1..=3 {
     stay = stay_of(tag, visit)
     cows.add("{tag},{date(stay.born)},{stay.left.map(day => date(day)) else ""}\n")
@@ -160,13 +210,16 @@ fn printed_lines(diary: [Entry], visit: Stay, today: Int) -> List<Text> {
     Entry { tag, day, event } = entry
     match event {
       :calving => calvings.add("{tag},{date(day)}\n")
+      :dry_off => dry_offs.add("{tag},{date(day)}\n")
       :breeding(none) => breedings.add("{tag},{date(day)},sire{at},,\n")
       :breeding(some(made)) => {
         finding = if made.is_pregnant { "pregnant" } else { "open" }
         breedings.add("{tag},{date(day)},sire{at},{date(day + made.days_later)},{finding}\n")
       }
-      :treatment(more_doses, withholding) =>
-        treatments.add("{tag},drug{at},{date(day)},{date(day + more_doses)},{withholding}\n")
+      :treatment(more_doses, withholding, after_calving) => {
+        periods = "{withholding},{after_calving.map(days => "{days}") else ""}"
+        treatments.add("{tag},drug{at},{date(day)},{date(day + more_doses)},{periods}\n")
+      }
     }
   }
 
@@ -176,6 +229,7 @@ fn printed_lines(diary: [Entry], visit: Stay, today: Int) -> List<Text> {
     ("farm/calvings.csv", calvings),
     ("farm/breedings.csv", breedings),
     ("farm/treatments.csv", treatments),
+    ("farm/dryoffs.csv", dry_offs),
   ]
   var lines = List<Text>()
   scenarios.run(main.main, autostart: false, files: files, () => {
@@ -197,15 +251,17 @@ data Gap { months: Few, days: Few }
 fn Gap.length(self) -> Int { 31 * @months + @days }
 fn Gap.day(self) -> Int { 2 + @length() }
 
-type Drawn = calving | breeding((Gap, Bool)?) | treatment(Few, Gap)
+type Drawn = calving | dry_off | breeding((Gap, Bool)?) | treatment(Few, Gap, Gap?)
 
 fn Drawn.event(self) -> Event {
   match self {
     :calving => :calving
+    :dry_off => :dry_off
     :breeding(none) => :breeding(none)
     :breeding(some((wait, is_pregnant))) =>
       :breeding(Check { days_later: wait.length(), is_pregnant })
-    :treatment(more_doses, withholding) => :treatment(more_doses, withholding.length())
+    :treatment(more_doses, withholding, after_calving) =>
+      :treatment(more_doses, withholding.length(), after_calving.map(gap => gap.length()))
   }
 }
 
@@ -223,7 +279,26 @@ fn diary_of(entries: [(Tag, Gap, Drawn)], visit: Stay) -> List<Entry> {
     }
   }
 
-  diary
+  without_wrong_dry_offs(diary)
+}
+
+// The program refuses a heifer's dry-off, and two in one lactation.
+fn without_wrong_dry_offs(diary: [Entry]) -> List<Entry> {
+  var kept = List<Entry>(), dried = Set<(Tag, Int)>()
+  for entry in diary {
+    if entry.event is :dry_off {
+      calvings: Int = diary.count(
+        each => each.event is :calving and each.tag == entry.tag and each.day < entry.day
+      )
+      if calvings == 0 or dried.has((entry.tag, calvings)) { continue }
+
+      dried.add((entry.tag, calvings))
+    }
+
+    kept.push(entry)
+  }
+
+  kept
 }
 
 test "the lists match the chalkboards" (
@@ -248,12 +323,12 @@ test "the lists match on each day of a busy fortnight" with scenarios {
   diary = [
     Entry { tag: 1, day: 3, event: :breeding(none) },
     Entry { tag: 1, day: 3, event: :breeding(Check { days_later: 4, is_pregnant: true }) },
-    Entry { tag: 1, day: 8, event: :treatment(2, 1) },
-    Entry { tag: 1, day: 7, event: :treatment(0, 4) },
+    Entry { tag: 1, day: 8, event: :treatment(2, 1, none) },
+    Entry { tag: 1, day: 7, event: :treatment(0, 4, none) },
     Entry { tag: 1, day: 9, event: :calving },
     Entry { tag: 1, day: 9, event: :breeding(none) },
     Entry { tag: 2, day: 4, event: :breeding(Check { days_later: 3, is_pregnant: false }) },
-    Entry { tag: 3, day: 7, event: :treatment(0, 4) },
+    Entry { tag: 3, day: 7, event: :treatment(0, 4, none) },
   ]
   for today in 2..=12 {
     expect printed_lines(diary, visit, today) == expected_lines(diary, visit, today)
@@ -265,16 +340,43 @@ test "the lists match around each calving of a cow whose hold outlasts three" wi
 
   visit = Stay { born: 3, left: none }
   calvings = [65, 3, 34, 34, 96]
-  var diary: List<Entry> = [Entry { tag: 1, day: 2, event: :treatment(1, 62) }]
+  var diary: List<Entry> = [Entry { tag: 1, day: 2, event: :treatment(1, 62, none) }]
   for day in calvings {
     diary += [
       Entry { tag: 1, day, event: :calving },
       Entry { tag: 1, day, event: :breeding(none) },
-      Entry { tag: 1, day, event: :treatment(0, 30) },
+      Entry { tag: 1, day, event: :treatment(0, 30, none) },
       Entry { tag: 1, day: day + 1, event: :breeding(Check { days_later: 29, is_pregnant: true }) },
     ]
   }
 
   today = each(3, 34, 65, 96) + each(-1, 0, 1)
+  expect printed_lines(diary, visit, today) == expected_lines(diary, visit, today)
+}
+
+// Cow 1 is tubed as she's dried off. Cow 2 is dried off and tubed on a day that she calves, and cow
+// 3 is tubed as a heifer.
+test "the lists match around each dry-off, and each calving that a tube waits for" with scenarios {
+  set_time_limit(120s)
+
+  visit = Stay { born: 3, left: none }
+  diary = [
+    Entry { tag: 1, day: 3, event: :calving },
+    Entry { tag: 1, day: 20, event: :dry_off },
+    Entry { tag: 1, day: 20, event: :treatment(0, 5, 1) },
+    Entry { tag: 1, day: 21, event: :treatment(0, 12, none) },
+    Entry { tag: 1, day: 34, event: :calving },
+    Entry { tag: 1, day: 64, event: :dry_off },
+    Entry { tag: 1, day: 64, event: :treatment(0, 2, 0) },
+    Entry { tag: 1, day: 65, event: :calving },
+    Entry { tag: 2, day: 3, event: :calving },
+    Entry { tag: 2, day: 34, event: :calving },
+    Entry { tag: 2, day: 34, event: :dry_off },
+    Entry { tag: 2, day: 34, event: :treatment(1, 0, 31) },
+    Entry { tag: 2, day: 65, event: :calving },
+    Entry { tag: 3, day: 20, event: :treatment(0, 0, 0) },
+    Entry { tag: 3, day: 65, event: :calving },
+  ]
+  today = each(20, 34, 65) + each(-1..=2)
   expect printed_lines(diary, visit, today) == expected_lines(diary, visit, today)
 }
