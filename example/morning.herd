@@ -2,14 +2,20 @@
 
 let days_in_milk = today - calved
 let service = last(breedings)
+let due = service.date + 280 days
 
 list "Dump milk"
-  where on_hold
+  where on_hold and milking
   show holds.drug as "drugs", milk_clear_on as "sell again on"
   sort by milk_clear_on
 
+# If one of these calved overnight, her milk has to be dumped too.
+list "Held, not milking"
+  where on_hold and not milking
+  show holds.drug as "drugs", dry, dried_off as "dried off", holds.after_calving as "after calving"
+
 list "Back in the tank today"
-  where milk_clear_on = today
+  where milk_clear_on = today and milking
 
 list "Pregnancy check"
   where today - service.date >= 32 days and service.checked is missing
@@ -21,6 +27,11 @@ list "Ready to breed"
   show days_in_milk, count(breedings) as "tries", count(previous.breedings) as "tries last time"
   sort by days_in_milk descending
 
+list "Dry off"
+  where milking and service.found_pregnant and due <= today + 60 days
+  show due
+  sort by due
+
 list "Due to calve within 3 weeks"
-  where service.found_pregnant and service.date + 280 days <= today + 3 weeks
-  show service.date + 280 days as "due"
+  where service.found_pregnant and due <= today + 3 weeks
+  show due

@@ -6,6 +6,7 @@ const cows_file: [u8] = embed "../example/records/cows.csv"
 const calvings_file: [u8] = embed "../example/records/calvings.csv"
 const breedings_file: [u8] = embed "../example/records/breedings.csv"
 const treatments_file: [u8] = embed "../example/records/treatments.csv"
+const dryoffs_file: [u8] = embed "../example/records/dryoffs.csv"
 
 fn with_example(scene: fn()) {
   files: List<(Str, [u8])> = [
@@ -14,19 +15,26 @@ fn with_example(scene: fn()) {
     ("farm/calvings.csv", calvings_file),
     ("farm/breedings.csv", breedings_file),
     ("farm/treatments.csv", treatments_file),
+    ("farm/dryoffs.csv", dryoffs_file),
   ]
   scenarios.run(main, autostart: false, files: files, scene)
 }
 
 // Cow 101 was treated before she calved. Cow 103's unchecked breeding is from last lactation.
+// Cow 105's hold ends today, but she's a heifer. Cow 106's 49 days are over, but she's yet to
+// calve.
 test "the example's morning lists" with scenarios {
   expected = """
-    Lists for 2027-01-06, with 5 cows in the herd
+    Lists for 2027-01-06, with 7 cows in the herd
 
     Dump milk: 2 cows
     cow  drugs          sell again on
     104  mastitis tube  2027-01-10
     101  dry cow tube   2027-01-14
+
+    Held, not milking: 1 cow
+    cow  drugs         dry  dried off   after calving
+    106  dry cow tube  yes  2026-11-11  4 days
 
     Back in the tank today: 1 cow
     cow
@@ -40,21 +48,26 @@ test "the example's morning lists" with scenarios {
     cow  days_in_milk  tries  tries last time
     103       70 days      0                2
 
-    Due to calve within 3 weeks: 1 cow
+    Dry off: 1 cow
+    cow  due
+    107  2027-03-04
+
+    Due to calve within 3 weeks: 2 cows
     cow  due
     105  2027-01-17
+    106  2027-01-10
 
     """
   with_example(() => {
     expect run_command("run q farm --on 2027-01-06") == CommandResult { stdout: expected }
-    expect run_command("check q") == CommandResult { stdout: "5 lists, no mistakes\n" }
+    expect run_command("check q") == CommandResult { stdout: "7 lists, no mistakes\n" }
   })
 }
 
 test "one list can be chosen by its title" with scenarios {
   with_example(() => {
     expect run_command("run q farm --on 2027-01-14 --list 'dump milk'") == CommandResult {
-      stdout: "Lists for 2027-01-14, with 5 cows in the herd\n\nDump milk: 0 cows\n",
+      stdout: "Lists for 2027-01-14, with 7 cows in the herd\n\nDump milk: 0 cows\n",
     }
 
     unknown = run_command("run q farm --list dump")
@@ -133,11 +146,11 @@ test "a wrong row or a missing file gives no lists" with scenarios {
   with_example(() => {
     write_file("farm/treatments.csv", concat([
       treatments_file,
-      "1O3,pen,2027-01-05,2027-01-05,4\n",
+      "1O3,pen,2027-01-05,2027-01-05,4,\n",
     ]))
     expect run_command("run q farm/") == CommandResult {
       exit_code: 1,
-      stderr: "farm/treatments.csv:6: cow 1O3 isn't in cows.csv\n",
+      stderr: "farm/treatments.csv:8: cow 1O3 isn't in cows.csv\n",
     }
 
     write_file("part/cows.csv", cows_file)
@@ -165,20 +178,20 @@ test "twins either side of midnight give no lists, even for a day before them" w
     write_file("farm/calvings.csv", concat([calvings_file, "103,2026-10-29\n"]))
     expect run_command("run q farm --on {each("2027-01-06", "2026-06-01")}") == CommandResult {
       exit_code: 1,
-      stderr: "farm/calvings.csv:10: cow 103 also calved on 2026-10-28, only 1 day earlier. "
+      stderr: "farm/calvings.csv:12: cow 103 also calved on 2026-10-28, only 1 day earlier. "
         + "Calvings have to be 31 days or more apart, and twins go under one date\n",
     }
   })
 }
 
-// Runs a query over cows 101 and 102, who haven't been bred.
+// Runs a query over cows 101 and 102, who haven't been bred. Their folder is from before dry-offs.
 fn run_on_two_cows(query: Str, calvings: Str = "", treatments: Str = "") -> CommandResult {
   write_file("q", query)
-  write_file("farm/cows.csv", "cow,born,left\n101,2022-09-14,\n102,2022-10-02,\n")
-  write_file("farm/calvings.csv", "cow,date\n{calvings}")
-  write_file("farm/breedings.csv", "cow,date,sire,checked,result\n")
-  write_file("farm/treatments.csv", "cow,drug,first_dose,last_dose,withholding_days\n{treatments}")
-  run_command("run q farm --on 2027-01-06")
+  write_file("old/cows.csv", "cow,born,left\n101,2022-09-14,\n102,2022-10-02,\n")
+  write_file("old/calvings.csv", "cow,date\n{calvings}")
+  write_file("old/breedings.csv", "cow,date,sire,checked,result\n")
+  write_file("old/treatments.csv", "cow,drug,first_dose,last_dose,withholding_days\n{treatments}")
+  run_command("run q old --on 2027-01-06")
 }
 
 test "a comment ends at CR LF, and a file needn't end with a line break" with scenarios {
@@ -211,7 +224,7 @@ test "a treatment with a mistyped year is warned of" with scenarios {
   with_example(() => {
     write_file("farm/treatments.csv", concat([
       treatments_file,
-      "103,pen,2072-01-05,2072-01-05,4\n",
+      "103,pen,2072-01-05,2072-01-05,4,\n",
     ]))
     result = run_command("run q farm --on 2027-01-06")
     expect result.exit_code == 0 and result.stdout.contains("Dump milk: 2 cows")

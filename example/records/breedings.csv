@@ -6,3 +6,5 @@ cow,date,sire,checked,result
 103,2025-12-10,Bolt,2026-01-14,open
 103,2026-01-21,Atlas,,
 105,2026-04-12,Cedar,2026-05-20,pregnant
+106,2026-04-05,Bolt,2026-05-08,pregnant
+107,2026-05-28,Cedar,2026-07-02,pregnant

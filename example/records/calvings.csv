@@ -7,3 +7,5 @@ cow,date
 103,2025-10-01
 103,2026-10-28
 104,2026-11-30
+106,2026-01-15
+107,2026-03-02

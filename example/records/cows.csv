@@ -5,3 +5,5 @@ cow,born,left
 103,2023-01-20,
 104,2023-11-08,
 105,2025-01-15,
+106,2023-02-01,
+107,2023-12-12,
