@@ -49,9 +49,9 @@ pub spec fn Cow.has_calvings_apart(self) -> Bool {
   }
 }
 
-// Each dry-off comes after a calving, and of any two, a calving ends the earlier one's lactation.
+// Lactation 0 has no dry-off, and no other has two.
 pub spec fn Cow.has_dry_offs_apart(self) -> Bool {
-  every later in @dry_offs { @starts_a_dry_period(later) }
+  every dry_off in @dry_offs { @starts_a_dry_period(dry_off) }
 }
 
 // She calved before it, and has had no other dry-off since.

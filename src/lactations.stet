@@ -157,13 +157,10 @@ pub spec fn has_its_dry_off(lactation: Lactation, cow: Cow, today: Day) -> Bool 
       lactation.dried_off is some(day) and day <= each.date
     }
   })
-    and if lactation.dried_off is some(day) {
-      day <= today
+    and (lactation.dried_off is not some(day)
+      or (day <= today
         and lactation.has_breedings_of(day)
-        and any each in cow.dry_offs { each.date == day }
-    } else {
-      true
-    }
+        and any each in cow.dry_offs { each.date == day }))
 }
 
 spec fn Lactation.is_spoiled_by(self, treatment: Treatment, today: Day) -> Bool {

@@ -74,7 +74,14 @@ pub fn parse(files: Files) -> List<Cow> {
   problems += files.each_row(:dryoffs, row => herd.add_dry_off(row))
 
   var all = herd.by_tag.values()
-  for edit cow in all { problems += match_treatments(edit cow) }
+  for at in 0..all.size {
+    invariant if problems.is_empty() {
+      every done in 0..at { all[done].has_treatments_matched() }
+    }
+
+    problems += match_treatments(edit all[at])
+  }
+
   problems += all.flat_map(cow => close_calvings(cow))
 
   // Otherwise a dry-off could be blamed for a calving that's mistyped.
@@ -127,18 +134,26 @@ fn misplaced_dry_offs(cow: Cow) -> List<Problem> {
   dates = calving_dates(cow)
   in_order = cow.dry_offs.sorted_by(dry_off => (dry_off.date, dry_off.line))
   cow.dry_offs.filter_map(dry_off => {
-    message = match latest_before(dates, dry_off.date) {
-      none => "cow {cow.tag} has no earlier calving, so she can't be dried off"
-      some(calved) => {
-        first = in_order[in_order.partition_point(each => each.date <= calved)]
-        if first == dry_off { return none }
+    first = first_in_lactation(dry_off, dates, in_order)
+    prove (first == dry_off) == cow.starts_a_dry_period(dry_off)
+    if first == dry_off { return none }
 
-        "cow {cow.tag} was already dried off in this lactation, on {days.format(first.date)}"
-      }
+    message = if first is some(earlier) {
+      "cow {cow.tag} was already dried off in this lactation, on {days.format(earlier.date)}"
+    } else {
+      "cow {cow.tag} has no earlier calving, so she can't be dried off"
     }
 
     Problem { file: :dryoffs, line: dry_off.line, message }
   })
+}
+
+// Returns the first dry-off of the lactation that this one is in, or none if that's lactation 0.
+fn first_in_lactation(dry_off: DryOff, calvings: [Day], in_order: [DryOff]) -> DryOff? {
+  proved require calvings.is_sorted()
+
+  calved = try latest_before(calvings, dry_off.date)
+  in_order[in_order.partition_point(each => each.date <= calved)]
 }
 
 // Gives each treatment with days after calving the calving that it waits for. Returns a problem for
