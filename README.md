@@ -1,7 +1,7 @@
 # herd
 
-Turns a dairy herd's calving, breeding and treatment records into lists of the cows that need
-attention. You write the lists in a small query language, which is checked before it runs.
+Turns a dairy herd's calving, breeding, treatment and dry-off records into lists of the cows that
+need attention. You write the lists in a small query language, which is checked before it runs.
 
 Build it with `stet build`, which writes tmp/main, and copy that to somewhere on your PATH as `herd`.
 
@@ -11,13 +11,13 @@ Build it with `stet build`, which writes tmp/main, and copy that to somewhere on
 The second command runs this query:
 
     list "Dump milk"
-      where on_hold
+      where on_hold and milking
       show holds.drug as "drugs", milk_clear_on as "sell again on"
       sort by milk_clear_on
 
 and prints:
 
-    Lists for 2027-01-06, with 5 cows in the herd
+    Lists for 2027-01-06, with 7 cows in the herd
 
     Dump milk: 2 cows
     cow  drugs          sell again on
@@ -29,7 +29,7 @@ for a mistake in a query or a record, 2 for a wrong option or a file that it can
 output was lost. It never changes a file.
 
 ## Records
-The folder has four CSV files in UTF-8, each with a header row. Rows and columns may be in any order,
+The folder has five CSV files in UTF-8, each with a header row. Rows and columns may be in any order,
 and other columns are ignored. Lines end with LF or CR LF. Dates are written as 2027-01-06.
 
 | File | Columns | May be blank |
@@ -37,7 +37,13 @@ and other columns are ignored. Lines end with LF or CR LF. Dates are written as 
 | cows.csv | `cow` (her tag), `born`, `left` (her last day in the herd) | `left` |
 | calvings.csv | `cow`, `date` | |
 | breedings.csv | `cow`, `date`, `sire`, `checked` (a date), `result` (`pregnant` or `open`) | `sire`, and `checked` with `result` |
-| treatments.csv | `cow`, `drug`, `first_dose`, `last_dose`, `withholding_days` | |
+| treatments.csv | `cow`, `drug`, `first_dose`, `last_dose`, `withholding_days`, `after_calving_days` | `after_calving_days` |
+| dryoffs.csv | `cow`, `date` (the day of her last milking) | |
+
+A folder may lack dryoffs.csv, unless any list or definition in the query file uses `dried_off`, `dry`
+or `milking`, even with `--list`. If it's there but can't be read, that's always reported. With
+dryoffs.csv, treatments.csv has to have `after_calving_days`. Without, that column is optional and
+counts if it's there, so a misspelt one goes unnoticed. A dryoffs.csv with just its header prevents that.
 
 Put a pregnancy check on the row of her latest breeding. A breeding has one check, so a recheck replaces
 it, which changes the lists of earlier days. For a course of treatment that's under way, enter the
@@ -47,13 +53,21 @@ A wrong row is reported with its line, and then no lists are printed. Events aft
 are left out, with a warning in case a date is mistyped. A file needn't end with a line break, so one
 that's cut short goes unnoticed if what's left is valid, as when a last `49` days becomes `4`.
 
-- **Lactations.** Lactation 0 starts at birth, and each calving starts the next. A breeding on the day
-  of a calving belongs to the one that ends.
+- **Lactations.** Lactation 0 starts at birth, and each calving starts the next. A breeding or a dry-off
+  on the day of a calving belongs to the one that ends.
+- **A lactation has at most one dry-off,** and lactation 0 has none. Any other is refused, whatever the
+  day of the lists. Of several, the first by date and then by line is the one that isn't reported.
+  These two checks are skipped while calvings.csv has a wrong row.
 - **Twins go under one date,** even if they're born either side of midnight. A cow's calving rows of
   one day count as one calving. Two that are 1 to 30 days apart are refused, whatever the day of the
   lists, and the later is reported. At 31 days or more, they're two calvings.
 - **Holds.** Milk is held from the first dose through `withholding_days` days after the last. With a
   last dose on January 1 and 4 days, it can be sold on January 6. Calving doesn't end a hold.
+- **Days after calving.** For a label of "49 days after treatment, and 4 days after calving", enter 49
+  and 4. With a number in `after_calving_days`, even 0, the treatment waits for her first calving on or
+  after the day of its first dose, and she stays on hold until that has happened. Milk is held through
+  the later of `withholding_days` after the last dose and `after_calving_days` after that calving. A
+  dry-off never changes a hold.
 - **A treatment is in each lactation whose milk it holds,** and the day of a calving is the new one's.
   For just those that began in this one, write `treatments where first_dose >= started`.
 
@@ -93,17 +107,25 @@ and `is not missing`; `else`; `+ -`; `*`; and the dot.
 | Of | Name | Meaning |
 |-|-|-|
 | the cow | `cow`, `born`, `age`, `today` | her tag, birth date and age, and the day of the lists |
+| | `dry` | true from the day after a dry-off through the day before she next calves |
+| | `milking` | whether she has calved and isn't dry. A heifer is neither |
 | | `on_hold`, `holds` | whether her milk is held today, and the treatments that hold it |
-| | `milk_clear_on` | the first day after all her holds so far, which may be past |
+| | `milk_clear_on` | the first day after all her holds so far, which may be past. Missing while any of them waits for her to calve |
 | | `lactations`, `current` | all her lactations, and this one |
 | a lactation | `lactation` | its number, which is how many recorded calvings came before it |
 | | `started`, `calved` | the day it began. `calved` is missing for lactation 0 |
+| | `dried_off` | its dry-off's date. Missing if there's none by today |
 | | `ended`, `length` | the next calving, and the time until then or until today |
 | | `breedings`, `treatments`, `previous` | its records, and the lactation before it |
 | a breeding | `date`, `sire` | |
 | | `checked`, `found_pregnant`, `found_open` | the date of its pregnancy check, and the result |
 | a treatment | `drug`, `first_dose`, `last_dose`, `withholding` | |
-| | `clear_on` | the first day that it no longer holds her milk |
+| | `after_calving` | its days after calving, as a duration. Missing for a blank |
+| | `clear_on` | the first day that it no longer holds her milk. Missing while it waits for her to calve |
+
+**Use `on_hold` or `holds` to find held milk. `clear_on > today` misses a hold that's waiting for a
+calving,** since a comparison with a missing date is false. So do `milk_clear_on > today` and
+`max(holds.clear_on)`. And `last_dose + withholding` leaves out the days after calving.
 
 A lactation's names mean the current one, unless they follow a dot, as in `previous.breedings`, or are
 in the test of a `lactations where`. So to compare last lactation's breedings with its calving, write
@@ -128,12 +150,21 @@ tests are false and its series are empty. Ask with `calved is missing`, or put i
 Proved, for any records that have been read and any day:
 - **Calvings.** No list is made if a cow has two calvings 1 to 30 days apart. Every run checks for
   them, and that check is proved to object to just the cows that have such a pair.
+- **Dry-offs.** No list is made if a cow has a dry-off in lactation 0, or two in one lactation. Every run
+  checks that too, and the check is proved to object to no other cow.
+- **Milking or dry.** A cow that has calved is one or the other, never both, and a heifer is neither. A
+  dry-off from an earlier lactation never makes her dry in this one.
 - **Lactations.** They start and end at just the calvings so far. Each one, earlier or current, has
-  just its own breedings and the treatments that have held its milk, oldest first, and by their lines
-  within a day. No breeding counts twice, no record so far is left out, and no later one is counted.
+  just its own dry-off and breedings and the treatments that have held its milk, oldest first, and by
+  their lines within a day. No breeding counts twice, no breeding or treatment so far is left out, and
+  no later record is counted.
 - **Holds.** `on_hold` is true just when some treatment of hers holds her milk, whenever she calved,
   and `holds` has just those treatments. The current lactation has them too. `clear_on` and
-  `milk_clear_on` are neither early nor late for the treatments that have begun.
+  `milk_clear_on` are neither early nor late for the treatments that have begun. They're missing just
+  while one waits for a calving, or, for `milk_clear_on`, if none has begun.
+- **Days after calving.** Such a treatment waits for her first calving on or after its first dose, and
+  holds her milk without a break until both its periods have run out, and no longer, whatever her
+  dry-offs.
 - **Names.** Each built-in name has the value that the table above gives it, for the lactation,
   breeding or treatment that it's read from. A pregnancy check shows only from its date on.
   (src/meanings.stet)
@@ -155,7 +186,7 @@ The proofs assume what Stet's libraries claim, as for sorting.
 
 Only tested:
 - Reading the files, which includes that no row is dropped in silence, which rows are reported and in
-  what words, and the warnings.
+  what words, and the warnings. So is when dryoffs.csv and `after_calving_days` are needed.
 - Parsing, which includes that no line is lost, each mistake's words and place, and that a whole file
   with no mistake is accepted.
 - Putting an expression's value together from its parts: `and`, `or`, `not`, `else`, `is missing`,
@@ -164,8 +195,8 @@ Only tested:
 - Which day it is, which cows are in the herd and on each list, sorting and printing.
 
 The tests compare the whole command with a day-by-day model, on generated calvings, breedings,
-pregnancy checks and treatments, with a cow that comes and goes. They also run every operator on every
-type of value, and a herd of 50,000 cows.
+pregnancy checks, treatments and dry-offs, with a cow that comes and goes. They also run every operator
+on every type of value, and a herd of 50,000 cows.
 
 Checked as it runs: a number or a date that goes out of range stops the run, and names the cow. The
 depth of an expression, or of a chain of definitions, is limited too.
