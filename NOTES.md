@@ -1,9 +1,10 @@
 # Notes
 
 ## Open questions about the spec
-- **What ends a hold that waits for a calving that never comes,** as when a tubed cow loses her calf
-  and is milked again? We say nothing does: she's held until a calving is entered, or the treatment's
-  `after_calving_days` is made blank.
+- **Does a loss count on the lists of a day before it?** The ticket says that a breeding with a `lost`
+  date is `found_open`, but rule 5 says that a day's lists count only what had happened by then. We keep
+  rule 5: from the check until the day before the loss, it's `found_pregnant` and `lost` is missing. The
+  loss is warned of, like any event that's yet to come.
 
 ## Rules that must always hold
 1. A breeding from an earlier lactation never counts toward this one, and none from this one is lost.
@@ -20,6 +21,11 @@
 7. No list is ever made from records in which a cow has two calvings 1 to 30 days apart.
 8. A cow that has calved is either milking or dry, never both. A dry-off from an earlier lactation
    never makes her dry in this one.
+9. A pregnancy that a cow has lost never counts as found pregnant, and no breeding is ever both found
+   pregnant and found open.
+10. A loss changes no other breeding, and no hold. It starts no lactation, and a dry cow stays dry.
+11. Only a calving ends a treatment's wait, and a `lost` date doesn't. If a cow comes into milk after
+    losing her calf, I enter that day as a calving too.
 
 ## Other rules
 - Every file but dryoffs.csv has to exist. A file needs its header even if it has no rows, and can't
@@ -29,6 +35,8 @@
   are different tags. A tag can't be used for two cows, even if one has left.
 - A calving, a breeding, a dry-off or a first dose is refused if it's before the cow's birth or after
   she left, and so is a calving on the day of her birth.
+- A loss stays with its breeding, in that breeding's lactation. It isn't refused for coming after a
+  later breeding or calving.
 - A treatment is refused if either period runs past the year 9999, whatever the day of the lists. While
   the records have no calving for it, its days after calving are counted from its first dose for this.
 - A quoted cell may have line breaks or commas, but is refused if it has both, even in a header. A CR
