@@ -80,6 +80,13 @@ test "the names for dry cows are built in, and each has its own record" {
   expect mistake_in("let {name} = 1") == "{name}: `{name}` is a built-in name"
 }
 
+test "`lost` is a built-in date of a breeding" {
+  expect verdict("last(breedings).lost") == "a date"
+  expect verdict("lost") == "lost: `lost` belongs to a breeding"
+  expect mistake_in("let lost = count(breedings where found_open)")
+    == "lost: `lost` is a built-in name"
+}
+
 test "each part of a list is checked" {
   expect mistake_in("list \"A\" where age")
     == "age: this has to be a yes-or-no test, but it's a duration"

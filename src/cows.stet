@@ -24,7 +24,12 @@ pub data Breeding {
   pregnancy_check: PregnancyCheck? = none,
 }
 
-pub data PregnancyCheck { date: Day, finding: Finding }
+pub data PregnancyCheck {
+  date: Day,
+  finding: Finding,
+  lost: Day? = none,  // The day on which she lost the calf that it found.
+} where lost is not some(day) or (finding is :pregnant and date <= day)
+
 pub type Finding = pregnant | open
 
 // They're oldest first, and of two on one day, the one that's lower in the file is the later.
@@ -88,6 +93,17 @@ pub fn Cow.is_in_herd(self, today: Day) -> Bool {
 pub fn Breeding.check_by(self, today: Day) -> PregnancyCheck? {
   made = try @pregnancy_check
   if made.date <= today { made } else { none }
+}
+
+// Returns the day on which she lost this pregnancy, if she had by this day.
+pub fn Breeding.lost_by(self, today: Day) -> Day? {
+  lost = try @pregnancy_check?.lost
+  if lost <= today { lost } else { none }
+}
+
+// Returns what was known on this day. A lost pregnancy is open, whatever its check found.
+pub fn Breeding.finding_by(self, today: Day) -> Finding? {
+  if @lost_by(today) is none { @check_by(today)?.finding } else { Finding.open }
 }
 
 test "a cow is in the herd from her birth through the day she leaves" {

@@ -29,6 +29,7 @@ pub table Field  | owner: Kind? | type_of: Type {
   checked        | :breeding    | :one(:date)
   found_pregnant | :breeding    | :one(:truth)
   found_open     | :breeding    | :one(:truth)
+  lost           | :breeding    | :one(:date)
   drug           | :treatment   | :one(:text)
   first_dose     | :treatment   | :one(:date)
   last_dose      | :treatment   | :one(:date)

@@ -135,8 +135,9 @@ pub fn History.value_of(self, field: Field, focus: Focus) -> Value {
     :date => :date(focus.the_breeding().date)
     :sire => if focus.the_breeding().sire is some(sire) { :text(sire) } else { :missing }
     :checked => date_or_missing(focus.the_breeding().check_by(@today)?.date)
-    :found_pregnant => :truth(focus.the_breeding().check_by(@today)?.finding == Finding.pregnant)
-    :found_open => :truth(focus.the_breeding().check_by(@today)?.finding == Finding.open)
+    :found_pregnant => :truth(focus.the_breeding().finding_by(@today) == Finding.pregnant)
+    :found_open => :truth(focus.the_breeding().finding_by(@today) == Finding.open)
+    :lost => date_or_missing(focus.the_breeding().lost_by(@today))
 
     :drug => :text(focus.the_treatment().drug)
     :first_dose => :date(focus.the_treatment().first_dose)

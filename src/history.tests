@@ -64,3 +64,19 @@ test "a finding shows from the day of the check" {
   expect asked.map(field => History.new(cow, 855).value_of(field, focus))
     == [:date(855), :truth(true), :truth(false)]
 }
+
+test "a lost pregnancy is open from the day of the loss, and keeps the date of its check" {
+  breeding = Breeding {
+    ..bred(820),
+    pregnancy_check: PregnancyCheck { date: 855, finding: :pregnant, lost: 900 },
+  }
+
+  focus = Focus { lactation: 1, breeding }
+  asked: List<Field> = [:checked, :found_pregnant, :found_open, :lost]
+  expect asked.map(field => History.new(cow, 854).value_of(field, focus))
+    == [:missing, :truth(false), :truth(false), :missing]
+  expect asked.map(field => History.new(cow, 899).value_of(field, focus))
+    == [:date(855), :truth(true), :truth(false), :missing]
+  expect asked.map(field => History.new(cow, 900).value_of(field, focus))
+    == [:date(855), :truth(false), :truth(true), :date(900)]
+}

@@ -56,8 +56,15 @@ pub spec fn is_meaning_of(value: Value, field: Field, history: History, focus: F
       } else {
         value is :missing
       }
-    :found_pregnant => value == :truth(was_found(focus.breeding, :pregnant, today))
-    :found_open => value == :truth(was_found(focus.breeding, :open, today))
+    :found_pregnant => value
+      == :truth(was_found(focus.breeding, :pregnant, today) and not was_lost(focus.breeding, today))
+    :found_open =>
+      value == :truth(was_found(focus.breeding, :open, today) or was_lost(focus.breeding, today))
+    :lost => if was_lost(focus.breeding, today) {
+      is_optional_date(value, focus.breeding?.pregnancy_check?.lost)
+    } else {
+      value is :missing
+    }
 
     :drug => focus.treatment is some(given) and value == :text(given.drug)
     :first_dose => focus.treatment is some(given) and value == :date(given.first_dose)
@@ -116,6 +123,10 @@ spec fn is_milk_clear_on(value: Value, cow: Cow, today: Day) -> Bool {
 
 spec fn was_found(breeding: Breeding?, finding: Finding, today: Day) -> Bool {
   breeding?.pregnancy_check is some(made) and made.date <= today and made.finding == finding
+}
+
+spec fn was_lost(breeding: Breeding?, today: Day) -> Bool {
+  breeding?.pregnancy_check?.lost is some(day) and day <= today
 }
 
 spec fn is_optional_date(value: Value, day: Day?) -> Bool {
