@@ -20,6 +20,9 @@ pub fn File.file_name(self) -> Text { "{@name}.csv" }
 // One more column of treatments.csv, which older folders don't have.
 const after_calving_column = "after_calving_days"
 
+// One more column of breedings.csv, which may be left out.
+const lost_column = "lost"
+
 // The text of each file. Older folders have no dryoffs.csv.
 pub data Files {
   cows: Text,
@@ -45,6 +48,7 @@ data Columns { needed: List<Str>, optional: List<Str> = [] }
 // ignored if it were misspelt, and holds would end early.
 fn Files.own_columns(self, file: File) -> Columns {
   needed = file.columns.split(',').list()
+  if file is :breedings { return Columns { needed, optional: [lost_column] } }
   if file is not :treatments { return Columns { needed } }
   if @dryoffs is none { return Columns { needed, optional: [after_calving_column] } }
 
@@ -203,6 +207,7 @@ fn event_days(cow: Cow, file: File) -> List<Day> {
     :calvings => cow.calvings.map(calving => calving.date)
     :breedings => cow.breedings.map(breeding => breeding.date)
       + cow.breedings.filter_map(breeding => breeding.pregnancy_check?.date)
+      + cow.breedings.filter_map(breeding => breeding.pregnancy_check?.lost)
     :treatments => cow.treatments.map(treatment => treatment.first_dose)
     :dryoffs => cow.dry_offs.map(dry_off => dry_off.date)
   }
@@ -337,7 +342,9 @@ fn Herd.add_calving(edit self, row: Row) {
 fn Herd.add_breeding(edit self, row: Row) {
   edit cow = @cow_of(row)
   day = date_in_life(row, "date", cow)
-  pregnancy_check = pregnancy_check_of(row, day)
+  var pregnancy_check = pregnancy_check_of(row, day)
+  if is_filled_in(row, lost_column) { pregnancy_check = with_loss(pregnancy_check, row, cow) }
+
   cow.breedings.push(Breeding {
     line: row.line,
     date: day,
@@ -356,6 +363,18 @@ fn pregnancy_check_of(row: Row, bred: Day) -> PregnancyCheck? {
   finding = Finding.from_name(word.lower_ascii())
     else fail BadRow { message: "`result` is \"{word}\", but has to be pregnant or open" }
   PregnancyCheck { date: checked, finding }
+}
+
+// Adds the row's date of loss to its check, which has to have found her pregnant.
+fn with_loss(check: PregnancyCheck?, row: Row, cow: Cow) -> PregnancyCheck {
+  lost = date_in_life(row, lost_column, cow)
+  if check is not some(made) or made.finding is not :pregnant {
+    fail BadRow { message: "`lost` has a date, so `result` has to be pregnant" }
+  }
+
+  if lost < made.date { fail BadRow { message: "`lost` is before `checked`" } }
+
+  PregnancyCheck { ..made, lost }
 }
 
 fn Herd.add_treatment(edit self, row: Row) {
@@ -385,9 +404,7 @@ fn Herd.add_treatment(edit self, row: Row) {
 
 // Its calving is filled in by `match_treatments`.
 fn after_calving_of(row: Row) -> AfterCalving? {
-  if not row.columns.has(after_calving_column) or cell(row, after_calving_column) is none {
-    return none
-  }
+  if not is_filled_in(row, after_calving_column) { return none }
 
   AfterCalving { days: day_count(row, after_calving_column) }
 }
@@ -438,6 +455,11 @@ fn day_count(row: Row, column: Str) -> DayCount {
 
 fn required(row: Row, column: Str) -> Text {
   cell(row, column) else fail BadRow { message: "`{column}` is blank" }
+}
+
+// An optional column that's left out is like one that's blank.
+fn is_filled_in(row: Row, column: Str) -> Bool {
+  row.columns.has(column) and cell(row, column) is not none
 }
 
 // Returns none for a blank cell.

@@ -194,6 +194,52 @@ test "a pregnancy check without its result isn't dropped" {
     == "breedings:2: `result` is blank"
 }
 
+fn with_losses(rows: Str) -> Files {
+  Files { ..with_rows(), breedings: "cow,date,sire,checked,result,lost\n{rows}" }
+}
+
+test "a blank for a loss is like no column at all" {
+  row = "7,2025-01-02,," + each(",", "2025-02-10,open", "2025-02-10,pregnant")
+  expect parse(with_losses("{row},{each("", " ")}")) == parse(with_rows(breedings: row))
+}
+
+test "a loss, from the day of the check to the day she left, changes only that check" {
+  lost = each("2025-02-10", "2025-05-01", "2027-06-01")
+  row = "7,2025-01-02,,2025-02-10,Pregnant"
+  var expected = parse(with_losses("{row},\n{row},\n{row},"))
+  expected[0].breedings[1].pregnancy_check = PregnancyCheck {
+    date: day("2025-02-10"),
+    finding: :pregnant,
+    lost: day(lost),
+  }
+
+  expect parse(with_losses("{row},\n{row},{lost}\n{row},")) == expected
+}
+
+test "every wrong loss is reported" {
+  rows = """
+    7,2025-01-02,,2025-02-10,pregnant,yes
+    7,2025-01-02,,2025-02-10,open,2025-03-01
+    7,2025-01-02,,,,2025-03-01
+    7,2025-01-02,,,pregnant,2025-03-01
+    7,2025-01-02,,2025-02-10,pregnant,2025-02-09
+    7,2025-01-02,,2025-02-10,pregnant,2027-06-02
+    """
+  expect problems_in(with_losses(rows)) == """
+    breedings:2: `lost` is "yes", but has to be a date, as YYYY-MM-DD
+    breedings:3: `lost` has a date, so `result` has to be pregnant
+    breedings:4: `lost` has a date, so `result` has to be pregnant
+    breedings:5: `checked` is blank
+    breedings:6: `lost` is before `checked`
+    breedings:7: `lost` is after cow 7 left, on 2027-06-01
+    """
+}
+
+test "breedings.csv can't have two columns of losses" {
+  expect problems_in(Files { ..with_rows(), breedings: "{File.breedings.columns},lost,Lost" })
+    == "breedings:1: two columns are named `lost`"
+}
+
 test "two identical treatments are told apart by their lines" {
   herd = parse(with_rows(treatments: "7,pen,2025-01-01,2025-01-01,4\n".repeat(2)))
   expect herd[0].treatments.map(treatment => treatment.line) == [2, 3]
