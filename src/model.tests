@@ -13,7 +13,12 @@ type Event =
   | breeding(Check?)
   | treatment(more_doses: Int, withholding: Int, after_calving: Int?)
 
-data Check { days_later: Int, is_pregnant: Bool }
+data Check {
+  days_later: Int,
+  is_pregnant: Bool,
+  days_to_loss: Int? = none,  // They're counted from the check.
+}
+
 data Entry { tag: Tag, day: Int, event: Event }
 
 // Cows 1 and 2 are there from January 1 on. Cow 3 is born later, and may leave.
@@ -26,7 +31,13 @@ fn stay_of(tag: Tag, visit: Stay) -> Stay {
 fn Stay.includes(self, day: Int) -> Bool { @born <= day and day <= (@left else day) }
 
 // A sire or a drug is named after its entry's position in the diary, so that order shows.
-data Service { entry: Int, day: Int, checked: Int? = none, is_pregnant: Bool = false }
+data Service {
+  entry: Int,
+  day: Int,
+  checked: Int? = none,
+  is_pregnant: Bool = false,
+  lost: Int? = none,
+}
 
 data Hold {
   entry: Int,
@@ -80,7 +91,8 @@ fn chalkboard(diary: [Entry], tag: Tag, today: Int) -> Chalkboard {
       for edit hold in board.holds { hold.note_calving() }
     }
 
-    for edit service in board.services { service.note_check(diary, day) }
+    for edit service in board.services { service.note_news(diary, day) }
+    for edit service in board.services_last_time { service.note_news(diary, day) }
   }
 
   board
@@ -98,10 +110,16 @@ fn Hold.note_calving(edit self) {
   if @once_she_calves.take() is some(days) { @days_to_dump = max(@days_to_dump, 1 + days) }
 }
 
-fn Service.note_check(edit self, diary: [Entry], day: Int) {
-  if diary[@entry].event is :breeding(some(made)) and @day + made.days_later == day {
+fn Service.note_news(edit self, diary: [Entry], day: Int) {
+  :breeding(some(made)) = diary[@entry].event else return
+  if @day + made.days_later == day {
     @checked = day
     @is_pregnant = made.is_pregnant
+  }
+
+  if @checked is some(checked) and made.days_to_loss == day - checked {
+    @lost = day
+    @is_pregnant = false
   }
 }
 
@@ -118,6 +136,8 @@ const queries = """
   list "Due" where today - service.date >= 2 days and service.checked is missing show service.sire
   list "Checked" where service.checked is not missing
     show service.checked, service.found_pregnant, service.found_open
+  list "Losses" show breedings.lost, "|", previous.breedings.lost
+  list "Carrying" show (breedings where found_pregnant).sire
   """
 
 // Returns what follows her tag on each list, or none for a list that she isn't on.
@@ -154,6 +174,8 @@ fn cells(board: Chalkboard, born: Int, today: Int) -> List<(Text, Text?)> {
     ("Drugs", "{first_doses} | {drugs(board.treatments_last_time)}"),
     ("Due", due),
     ("Checked", checked),
+    ("Losses", "{losses(board.services)} | {losses(board.services_last_time)}"),
+    ("Carrying", sires(board.services.filter(service => service.is_pregnant))),
   ]
 }
 
@@ -164,6 +186,10 @@ fn row_if(is_listed: Bool, row: Str) -> Text? {
 fn date_or_dash(day: Int?) -> Text { day.map(known => date(known)) else "-" }
 fn sires(services: [Service]) -> Text { series(services.map(service => "sire{service.entry}")) }
 fn drugs(holds: [Hold]) -> Text { series(holds.map(hold => "drug{hold.entry}")) }
+
+fn losses(services: [Service]) -> Text {
+  series(services.filter_map(service => service.lost).map(day => date(day)))
+}
 
 fn series(items: [Text]) -> Text {
   if items.is_empty() { "-" } else { items.join(", ") }
@@ -198,7 +224,7 @@ fn expected_lines(diary: [Entry], visit: Stay, today: Int) -> List<Text> {
 fn printed_lines(diary: [Entry], visit: Stay, today: Int) -> List<Text> {
   var cows = "cow,born,left\n"
   var calvings = "cow,date\n"
-  var breedings = "cow,date,sire,checked,result\n"
+  var breedings = "cow,date,sire,checked,result,lost\n"
   var treatments = "cow,drug,first_dose,last_dose,withholding_days,after_calving_days\n"
   var dry_offs = "cow,date\n"
   for tag in reverse 1..=3 {
@@ -211,10 +237,12 @@ fn printed_lines(diary: [Entry], visit: Stay, today: Int) -> List<Text> {
     match event {
       :calving => calvings.add("{tag},{date(day)}\n")
       :dry_off => dry_offs.add("{tag},{date(day)}\n")
-      :breeding(none) => breedings.add("{tag},{date(day)},sire{at},,\n")
+      :breeding(none) => breedings.add("{tag},{date(day)},sire{at},,,\n")
       :breeding(some(made)) => {
         finding = if made.is_pregnant { "pregnant" } else { "open" }
-        breedings.add("{tag},{date(day)},sire{at},{date(day + made.days_later)},{finding}\n")
+        checked = day + made.days_later
+        lost = made.days_to_loss.map(days => date(checked + days)) else ""
+        breedings.add("{tag},{date(day)},sire{at},{date(checked)},{finding},{lost}\n")
       }
       :treatment(more_doses, withholding, after_calving) => {
         periods = "{withholding},{after_calving.map(days => "{days}") else ""}"
@@ -251,7 +279,12 @@ data Gap { months: Few, days: Few }
 fn Gap.length(self) -> Int { 31 * @months + @days }
 fn Gap.day(self) -> Int { 2 + @length() }
 
-type Drawn = calving | dry_off | breeding((Gap, Bool)?) | treatment(Few, Gap, Gap?)
+type Drawn =
+  | calving
+  | dry_off
+  | breeding((Gap, Bool)?)
+  | lost_pregnancy(Few, Gap)
+  | treatment(Few, Gap, Gap?)
 
 fn Drawn.event(self) -> Event {
   match self {
@@ -260,20 +293,27 @@ fn Drawn.event(self) -> Event {
     :breeding(none) => :breeding(none)
     :breeding(some((wait, is_pregnant))) =>
       :breeding(Check { days_later: wait.length(), is_pregnant })
+    :lost_pregnancy(days_later, carried) =>
+      :breeding(Check { days_later, is_pregnant: true, days_to_loss: carried.length() })
     :treatment(more_doses, withholding, after_calving) =>
       :treatment(more_doses, withholding.length(), after_calving.map(gap => gap.length()))
   }
 }
 
 // The program refuses a cow's calvings that are 1 to 30 days apart, so hers are all moved to one
-// day of their bunches. It also refuses a record from outside her stay, and a calving on the day of
-// her birth, so those are left out.
+// day of their bunches. It also refuses a record or a loss from outside her stay, and a calving on
+// the day of her birth, so those are left out.
 fn diary_of(entries: [(Tag, Gap, Drawn)], visit: Stay) -> List<Entry> {
   var diary = List<Entry>(), calving_days = Map<Tag, Few>()
   for (tag, gap, drawn) in entries {
     days: Few = if drawn is :calving { calving_days.get_or_insert(tag, gap.days) } else { gap.days }
     day = Gap { ..gap, days }.day()
     stay = stay_of(tag, visit)
+    if drawn is :lost_pregnancy(wait, carried)
+        and not stay.includes(day + wait + carried.length()) {
+      continue
+    }
+
     if stay.includes(day) and not (drawn is :calving and day == stay.born) {
       diary.push(Entry { tag, day, event: drawn.event() })
     }
@@ -378,5 +418,31 @@ test "the lists match around each dry-off, and each calving that a tube waits fo
     Entry { tag: 3, day: 65, event: :calving },
   ]
   today = each(20, 34, 65) + each(-1..=2)
+  expect printed_lines(diary, visit, today) == expected_lines(diary, visit, today)
+}
+
+// Cow 1 loses her calf while she's dry and tubed, and so does cow 2, who comes into milk that day.
+// Cow 3 has two breedings that were found pregnant, and the loss is on one of them.
+test "the lists match around each loss" with scenarios {
+  set_time_limit(120s)
+
+  visit = Stay { born: 3, left: none }
+  kept = Check { days_later: 10, is_pregnant: true }
+  lost = Check { ..kept, days_to_loss: 20 }
+  var diary: List<Entry> = [
+    Entry { tag: 2, day: 40, event: :calving },
+    Entry { tag: 3, day: 10, event: :breeding(kept) },
+    Entry { tag: 3, day: 10, event: :breeding(Check { ..kept, days_to_loss: 0 }) },
+  ]
+  for tag in 1..=2 {
+    diary += [
+      Entry { tag, day: 3, event: :calving },
+      Entry { tag, day: 10, event: :breeding(lost) },
+      Entry { tag, day: 30, event: :dry_off },
+      Entry { tag, day: 30, event: :treatment(0, 5, 0) },
+    ]
+  }
+
+  today = each(20, 40) + each(-1..=1)
   expect printed_lines(diary, visit, today) == expected_lines(diary, visit, today)
 }
