@@ -17,7 +17,7 @@ The second command runs this query:
 
 and prints:
 
-    Lists for 2027-01-06, with 7 cows in the herd
+    Lists for 2027-01-06, with 8 cows in the herd
 
     Dump milk: 2 cows
     cow  drugs          sell again on

@@ -35,3 +35,11 @@ list "Dry off"
 list "Due to calve within 3 weeks"
   where service.found_pregnant and due <= today + 3 weeks
   show due
+
+# This looks in every lactation, since a cow that came into milk after her loss has started another.
+let losses = lactations.breedings where today - lost <= 30 days
+
+list "Losses in the last 30 days"
+  where any(losses)
+  show losses.lost as "lost on", losses.date as "bred", losses.sire as "sire"
+  sort by max(losses.lost)

@@ -22,10 +22,10 @@ fn with_example(scene: fn()) {
 
 // Cow 101 was treated before she calved. Cow 103's unchecked breeding is from last lactation.
 // Cow 105's hold ends today, but she's a heifer. Cow 106's 49 days are over, but she's yet to
-// calve.
+// calve. Cow 108 lost her calf.
 test "the example's morning lists" with scenarios {
   expected = """
-    Lists for 2027-01-06, with 7 cows in the herd
+    Lists for 2027-01-06, with 8 cows in the herd
 
     Dump milk: 2 cows
     cow  drugs          sell again on
@@ -44,8 +44,9 @@ test "the example's morning lists" with scenarios {
     cow  bred        sire    since
     102  2026-11-29  Bolt  38 days
 
-    Ready to breed: 1 cow
+    Ready to breed: 2 cows
     cow  days_in_milk  tries  tries last time
+    108      170 days      1                0
     103       70 days      0                2
 
     Dry off: 1 cow
@@ -57,17 +58,32 @@ test "the example's morning lists" with scenarios {
     105  2027-01-17
     106  2027-01-10
 
+    Losses in the last 30 days: 1 cow
+    cow  lost on     bred        sire
+    108  2026-12-22  2026-09-25  Cedar
+
     """
   with_example(() => {
     expect run_command("run q farm --on 2027-01-06") == CommandResult { stdout: expected }
-    expect run_command("check q") == CommandResult { stdout: "7 lists, no mistakes\n" }
+    expect run_command("check q") == CommandResult { stdout: "8 lists, no mistakes\n" }
+  })
+}
+
+test "the example lists a loss for 30 days, even if she came into milk" with scenarios {
+  calving = each("", "108,2026-12-22\n")
+  (today, is_listed) =
+    each(("2026-12-21", false), ("2026-12-22", true), ("2027-01-21", true), ("2027-01-22", false))
+  with_example(() => {
+    write_file("farm/calvings.csv", concat([calvings_file, calving]))
+    result = run_command("run q farm --on {today} --list 'Losses in the last 30 days'")
+    expect result.exit_code == 0 and result.stdout.contains("108  2026-12-22") == is_listed
   })
 }
 
 test "one list can be chosen by its title" with scenarios {
   with_example(() => {
     expect run_command("run q farm --on 2027-01-14 --list 'dump milk'") == CommandResult {
-      stdout: "Lists for 2027-01-14, with 7 cows in the herd\n\nDump milk: 0 cows\n",
+      stdout: "Lists for 2027-01-14, with 8 cows in the herd\n\nDump milk: 0 cows\n",
     }
 
     unknown = run_command("run q farm --list dump")
@@ -178,7 +194,7 @@ test "twins either side of midnight give no lists, even for a day before them" w
     write_file("farm/calvings.csv", concat([calvings_file, "103,2026-10-29\n"]))
     expect run_command("run q farm --on {each("2027-01-06", "2026-06-01")}") == CommandResult {
       exit_code: 1,
-      stderr: "farm/calvings.csv:12: cow 103 also calved on 2026-10-28, only 1 day earlier. "
+      stderr: "farm/calvings.csv:13: cow 103 also calved on 2026-10-28, only 1 day earlier. "
         + "Calvings have to be 31 days or more apart, and twins go under one date\n",
     }
   })

@@ -8,14 +8,15 @@ awk 'BEGIN {
   breedings = "farm/breedings.csv"; treatments = "farm/treatments.csv"; dryoffs = "farm/dryoffs.csv"
   print "cow,born,left" > cows
   print "cow,date" > calvings
-  print "cow,date,sire,checked,result" > breedings
+  print "cow,date,sire,checked,result,lost" > breedings
   print "cow,drug,first_dose,last_dose,withholding_days,after_calving_days" > treatments
   print "cow,date" > dryoffs
   for (cow = 1; cow <= 50000; cow++) {
     print cow ",2021-01-01," > cows
     for (year = 2022; year <= 2026; year++) {
-      print cow "," year "-03-01,Atlas,," > breedings
-      print cow "," year "-03-22,Bolt,," > breedings
+      print cow "," year "-03-01,Atlas,,," > breedings
+      # One cow in five loses each calf, and comes into milk that day.
+      print cow "," year "-03-22,Bolt," year "-04-25,pregnant," (cow % 5 ? "" : year "-12-28") > breedings
       # The longer period ends on January 6 of the next year, and the shorter a day before.
       print cow ",dry cow tube," year "-11-01," year "-11-01," (cow % 10 ? 65 : 66) ",4" > treatments
       print cow "," year "-12-28" > calvings
@@ -36,6 +37,7 @@ Pregnancy check: 0 cows
 Ready to breed: 0 cows
 Dry off: 0 cows
 Due to calve within 3 weeks: 0 cows
+Losses in the last 30 days: 10,000 cows
 END
 
 # One cow's 200,000 dry-offs and tubes aren't each compared with her 200,000 rows of one calving.

@@ -9,3 +9,4 @@ cow,date
 104,2026-11-30
 106,2026-01-15
 107,2026-03-02
+108,2026-07-20

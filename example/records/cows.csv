@@ -7,3 +7,4 @@ cow,born,left
 105,2025-01-15,
 106,2023-02-01,
 107,2023-12-12,
+108,2024-06-05,
