@@ -152,6 +152,37 @@ pub fn History.value_of(self, field: Field, focus: Focus) -> Value {
   }
 }
 
+// No breeding is both found pregnant and found open, and one that she has lost is only found open.
+pub proof fn findings_never_clash(history: History, focus: Focus) {
+  require focus.breeding is not none, focus.lactation < history.lactations.size
+
+  claim history.value_of(:found_pregnant, focus) == :truth(false)
+    or history.value_of(:found_open, focus) == :truth(false)
+  claim if focus.breeding?.pregnancy_check?.lost is some(day) and day <= history.today {
+    history.value_of(:found_pregnant, focus) == :truth(false)
+      and history.value_of(:found_open, focus) == :truth(true)
+  }
+}
+
+// A breeding's names go by its own row and the day, whatever else is in her records.
+pub proof fn a_loss_changes_no_other_breeding(a: History, b: History, field: Field, focus: Focus) {
+  require a.today == b.today, field.owner is some(:breeding), focus.breeding is not none
+  require focus.lactation < a.lactations.size, focus.lactation < b.lactations.size
+
+  claim a.value_of(field, focus) == b.value_of(field, focus)
+}
+
+// Nothing in her breedings changes her holds, which lactation she's in, or whether she's dry.
+pub proof fn a_loss_changes_no_hold(a: History, b: History) {
+  require a.today == b.today, b.cow == Cow { ..a.cow, breedings: b.cow.breedings }
+
+  claim every field: Field {
+    if field is :on_hold | :holds | :milk_clear_on | :lactation | :dry | :milking {
+      a.value_of(field, a.focus()) == b.value_of(field, b.focus())
+    }
+  }
+}
+
 fn History.current(self) -> read Lactation { @lactations[@lactations.size - 1] }
 
 fn History.is_milking(self) -> Bool {
