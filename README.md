@@ -36,7 +36,7 @@ and other columns are ignored. Lines end with LF or CR LF. Dates are written as 
 |-|-|-|
 | cows.csv | `cow` (her tag), `born`, `left` (her last day in the herd) | `left` |
 | calvings.csv | `cow`, `date` | |
-| breedings.csv | `cow`, `date`, `sire`, `checked` (a date), `result` (`pregnant` or `open`) | `sire`, and `checked` with `result` |
+| breedings.csv | `cow`, `date`, `sire`, `checked` (a date), `result` (`pregnant` or `open`), `lost` (a date) | `sire`, `lost`, and `checked` with `result` |
 | treatments.csv | `cow`, `drug`, `first_dose`, `last_dose`, `withholding_days`, `after_calving_days` | `after_calving_days` |
 | dryoffs.csv | `cow`, `date` (the day of her last milking) | |
 
@@ -44,6 +44,8 @@ A folder may lack dryoffs.csv, unless any list or definition in the query file u
 or `milking`, even with `--list`. If it's there but can't be read, that's always reported. With
 dryoffs.csv, treatments.csv has to have `after_calving_days`. Without, that column is optional and
 counts if it's there, so a misspelt one goes unnoticed. A dryoffs.csv with just its header prevents that.
+
+breedings.csv may leave out the column `lost`, so a misspelt one goes unnoticed too.
 
 Put a pregnancy check on the row of her latest breeding. A breeding has one check, so a recheck replaces
 it, which changes the lists of earlier days. For a course of treatment that's under way, enter the
@@ -61,6 +63,10 @@ that's cut short goes unnoticed if what's left is valid, as when a last `49` day
 - **Twins go under one date,** even if they're born either side of midnight. A cow's calving rows of
   one day count as one calving. Two that are 1 to 30 days apart are refused, whatever the day of the
   lists, and the later is reported. At 31 days or more, they're two calvings.
+- **Losses.** When a cow loses her calf, leave `result` as `pregnant`, and put the date in `lost`. From
+  that day on, the breeding is `found_open` and isn't `found_pregnant`. The lists of earlier days don't
+  change. The row is refused if `result` isn't `pregnant`, or if `lost` is before `checked` or after she
+  left. A loss isn't a calving: it starts no lactation, and a dry cow stays dry.
 - **Holds.** Milk is held from the first dose through `withholding_days` days after the last. With a
   last dose on January 1 and 4 days, it can be sold on January 6. Calving doesn't end a hold.
 - **Days after calving.** For a label of "49 days after treatment, and 4 days after calving", enter 49
@@ -68,6 +74,9 @@ that's cut short goes unnoticed if what's left is valid, as when a last `49` day
   after the day of its first dose, and she stays on hold until that has happened. Milk is held through
   the later of `withholding_days` after the last dose and `after_calving_days` after that calving. A
   dry-off never changes a hold.
+- **Only a calving ends a treatment's wait, and a `lost` date doesn't.** If a cow comes into milk after
+  losing her calf, enter that day as a calving too. The breeding is then last lactation's, so look for
+  losses in `lactations.breedings`, as the example does.
 - **A treatment is in each lactation whose milk it holds,** and the day of a calving is the new one's.
   For just those that began in this one, write `treatments where first_dose >= started`.
 
@@ -118,7 +127,8 @@ and `is not missing`; `else`; `+ -`; `*`; and the dot.
 | | `ended`, `length` | the next calving, and the time until then or until today |
 | | `breedings`, `treatments`, `previous` | its records, and the lactation before it |
 | a breeding | `date`, `sire` | |
-| | `checked`, `found_pregnant`, `found_open` | the date of its pregnancy check, and the result |
+| | `checked`, `found_pregnant`, `found_open` | the date of its pregnancy check, and the result. A pregnancy that's been lost is found open |
+| | `lost` | the date of its loss. Missing if there's none by today |
 | a treatment | `drug`, `first_dose`, `last_dose`, `withholding` | |
 | | `after_calving` | its days after calving, as a duration. Missing for a blank |
 | | `clear_on` | the first day that it no longer holds her milk. Missing while it waits for her to calve |
@@ -165,8 +175,11 @@ Proved, for any records that have been read and any day:
 - **Days after calving.** Such a treatment waits for her first calving on or after its first dose, and
   holds her milk without a break until both its periods have run out, and no longer, whatever her
   dry-offs.
+- **Losses.** From the day of its loss, a pregnancy is found open and never found pregnant. No breeding
+  is ever both. A loss changes no other breeding's names, no hold, and neither which lactation she's in
+  nor whether she's milking or dry.
 - **Names.** Each built-in name has the value that the table above gives it, for the lactation,
-  breeding or treatment that it's read from. A pregnancy check shows only from its date on.
+  breeding or treatment that it's read from. A pregnancy check or a loss shows only from its date on.
   (src/meanings.stet)
 - **Operations.** When arithmetic or a function gives an answer, it's exact, and so is a comparison of
   dates, durations or counts. Joining a field's values into a series leaves out only the missing ones,
@@ -195,8 +208,8 @@ Only tested:
 - Which day it is, which cows are in the herd and on each list, sorting and printing.
 
 The tests compare the whole command with a day-by-day model, on generated calvings, breedings,
-pregnancy checks, treatments and dry-offs, with a cow that comes and goes. They also run every operator
-on every type of value, and a herd of 50,000 cows.
+pregnancy checks, losses, treatments and dry-offs, with a cow that comes and goes. They also run every
+operator on every type of value, and a herd of 50,000 cows.
 
 Checked as it runs: a number or a date that goes out of range stops the run, and names the cow. The
 depth of an expression, or of a chain of definitions, is limited too.
