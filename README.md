@@ -157,54 +157,60 @@ tests are false and its series are empty. Ask with `calved is missing`, or put i
 `calved else born`. A missing value is shown as `-`, and sorted last.
 
 ## What's proved, and what's tested
-Proved, for any records that have been read and any day:
-- **Calvings.** No list is made if a cow has two calvings 1 to 30 days apart. Every run checks for
-  them, and that check is proved to object to just the cows that have such a pair.
+The proofs cover what's worked out about each cow, and the types in a query. **Reading your files, and
+making a list from those parts, are only tested.** So each rule below is about the records and the
+queries as the program has read them.
+
+Proved, for any records and any day:
+- **Calvings.** No list is made if a cow has two calvings 1 to 30 days apart. Every run checks this, and
+  the check objects to no other cow.
 - **Dry-offs.** No list is made if a cow has a dry-off in lactation 0, or two in one lactation. Every run
-  checks that too, and the check is proved to object to no other cow.
+  checks this too, and the check objects to no other cow.
 - **Milking or dry.** A cow that has calved is one or the other, never both, and a heifer is neither. A
   dry-off from an earlier lactation never makes her dry in this one.
-- **Lactations.** They start and end at just the calvings so far. Each one, earlier or current, has
-  just its own dry-off and breedings and the treatments that have held its milk, oldest first, and by
-  their lines within a day. No breeding counts twice, no breeding or treatment so far is left out, and
-  no later record is counted.
-- **Holds.** `on_hold` is true just when some treatment of hers holds her milk, whenever she calved,
-  and `holds` has just those treatments. The current lactation has them too. `clear_on` and
-  `milk_clear_on` are neither early nor late for the treatments that have begun. They're missing just
-  while one waits for a calving, or, for `milk_clear_on`, if none has begun.
-- **Days after calving.** Such a treatment waits for her first calving on or after its first dose, and
-  holds her milk without a break until both its periods have run out, and no longer, whatever her
-  dry-offs.
+- **Lactations.** Each calving ends one and starts the next, and nothing else does. Each has just its own
+  dry-off, its own breedings and the treatments that have held its milk, oldest first. No breeding
+  counts twice, and no breeding or treatment is left out, unless it's after the day of the lists.
+- **Holds.** `on_hold` is true just when a treatment holds her milk, even one from before she calved.
+  `holds` has just those treatments, and they're among this lactation's `treatments`.
+- **When milk is clear.** `clear_on` and `milk_clear_on` are neither early nor late for the treatments
+  that have begun. They're missing just while a treatment waits for a calving. `milk_clear_on` is also
+  missing if no treatment has begun.
+- **Days after calving.** A treatment that has them waits for her first calving on or after its first
+  dose. It holds her milk without a break until both its periods have run out, and no longer, whatever
+  her dry-offs. That it keeps the days that you entered, once its calving is found, is only tested.
 - **Losses.** From the day of its loss, a pregnancy is found open and never found pregnant. No breeding
-  is ever both. A loss changes no other breeding's names, no hold, and neither which lactation she's in
-  nor whether she's milking or dry.
-- **Names.** Each built-in name has the value that the table above gives it, for the lactation,
-  breeding or treatment that it's read from. A pregnancy check or a loss shows only from its date on.
-  (src/meanings.stet)
-- **Operations.** When arithmetic or a function gives an answer, it's exact, and so is a comparison of
-  dates, durations or counts. Joining a field's values into a series leaves out only the missing ones,
-  and puts records oldest first.
+  is ever both. A loss changes no other breeding and no hold, starts no lactation, and doesn't change
+  whether she's milking or dry.
+- **Names.** Each built-in name means what the table of names says (src/meanings.stet). A pregnancy
+  check or a loss counts only from its date on.
+- **Arithmetic.** When arithmetic or a function such as `sum` gives an answer, it's exact. So is a
+  comparison of dates, durations or counts.
+- **A dot on a series** gives every value that isn't missing, and no other, and puts records oldest
+  first. How often each value appears is only tested, as is the order of values that aren't records.
+  `sum(treatments.withholding)` and `last(breedings.date)` rely on those.
 
-Proved, for any query file that has been parsed:
-- **A misuse is rejected.** A file is accepted only if every part of every definition and list keeps
-  the type rules (src/typing.stet). Those allow just the arithmetic that makes sense for dates,
-  durations and counts, and no comparison of two types. The check of an expression objects to nothing
-  else but its depth.
-- **An accepted query never meets a value of the wrong type,** from its first name to the cells that
-  are printed. Working out an expression can't crash, unless the stack or memory runs out.
-- No record is read until the query file has been accepted. No list is printed once the query file
-  or the records have been refused.
+Proved, for any query file:
+- **A misuse is rejected.** A file is accepted only if all of it keeps the type rules (src/typing.stet).
+  They allow just the arithmetic that makes sense for dates, durations and counts, and never a
+  comparison of two different types. An expression that keeps them passes the check of types, unless
+  it's too deep.
+- **An accepted query never meets a value of the wrong type.** Working out an expression can't crash,
+  unless the stack or memory runs out.
+- **A refusal stops the run.** No record is read until the query file has been accepted, and no list is
+  printed once the query file or the records have been refused.
 
-The proofs assume what Stet's libraries claim, as for sorting.
+The proofs assume that Stet's libraries do what they claim, as for sorting.
 
 Only tested:
-- Reading the files, which includes that no row is dropped in silence, which rows are reported and in
-  what words, and the warnings. So is when dryoffs.csv and `after_calving_days` are needed.
-- Parsing, which includes that no line is lost, each mistake's words and place, and that a whole file
-  with no mistake is accepted.
-- Putting an expression's value together from its parts: `and`, `or`, `not`, `else`, `is missing`,
-  `where`, `let`, and which record each name is read from. Only its type is proved.
-- Comparing texts and tests, and that a dot on a series has each record once.
+- Reading the records: that no row is dropped in silence, that each cow gets the dates and numbers that
+  you entered, which rows are reported and in what words, and the warnings. So is when dryoffs.csv and
+  `after_calving_days` are needed. REVIEWS.md has a case in which a file's first row is lost.
+- Reading a query file: that no line is lost, that it's understood as you wrote it, that a file with no
+  mistake is accepted, and each mistake's words and place.
+- The answers of `and`, `or`, `not`, `else`, `is missing`, `where` and `let`, and which lactation,
+  breeding or treatment a name is read from. Only their types are proved.
+- Comparing texts, or yes-or-no values.
 - Which day it is, which cows are in the herd and on each list, sorting and printing.
 
 The tests compare the whole command with a day-by-day model, on generated calvings, breedings,
