@@ -66,3 +66,75 @@ Others:
 8. **Should `--list` be allowed twice?** `--list "Dump milk" --list "Dry off"` prints only "Dry off".
 9. **Should a `0` in `after_calving_days` hold a milking cow until she next calves?** Penicillin on
    2026-03-01, with 4 days and a `0` that was meant as "none", still has her on "Dump milk".
+
+## 2027-01-06, a second review, at c18f617
+One slight bug, in where a wrong row is reported. No query gave an answer that README.md rules out. The
+code hasn't changed since the review above, whose bugs and questions stand, and the numbers go on from it.
+
+### What was tried
+That review was mostly of the records, so this one was mostly of the queries, on the built program.
+- 20,000 random lists, with definitions and every name, operator and function, against a new model of the
+  language. The whole output was compared, with its sorting and layout. None differed.
+- 20,000 damaged query files, and the edge of each limit on depth. Nothing crashed, and each line, column
+  and underline that was checked was right.
+- 5,000 files with one damaged row, to see which line is blamed. No row was lost, but this found bug 3.
+- Rows entered twice, text that only looks alike, wide characters, other encodings, odd options and folder
+  names, one farm's folder inside another's, and a file that's saved during a run.
+- On 50,000 cows: many ties, nested `where`s, 50 lists, and 900 tags joined by `or`. The slowest took 8 s.
+
+### Bugs
+**3. A stray quote is blamed on a later row that's right, and the wrong row is never named.** Cow 1 was
+born on 2022-01-01 and calved on 2026-01-01. Line 2 of treatments.csv has a ditto mark for a note:
+
+    cow,drug,first_dose,last_dose,withholding_days,after_calving_days,notes
+    1,penicillin,2026-03-01,2026-03-01,4,,"
+    1,penicillin,2026-06-01,2026-06-01,4,,
+    1,tube,2027-01-05,2027-01-05,4,,"left, rear"
+
+- Right answer: treatments.csv:2 is named, as it is if line 4 has no note. README.md says that a wrong row
+  is reported with its line, and NOTES.md's rule 4 that I'm told where. Without the ditto mark, the file
+  is accepted.
+- What it did: printed only `treatments.csv:4: there's text after a cell's closing quote`. With 2,000 more
+  rows between the two notes, it names line 2004.
+- No wrong list is printed, but there are no lists until she finds the quote for herself.
+
+### For the owner to decide
+Each was seen for 2027-01-06. All but the last exit with 0, and give no warning.
+
+Held milk that's missed:
+
+10. **Should a `let` be able to take a list's `where`?** With the example's records, this lists all 8 cows,
+    even 101 and 104, whose milk is held. The `where` is read as part of the definition. With the `let`
+    above the list, it has the right 4.
+
+        list "OK for the tank"
+          let given = treatments
+          where milking and not on_hold
+
+11. **Should a file that's only just been changed be warned of?** While another program wrote
+    treatments.csv in place, over and over, 36 of 300 runs printed `Dump milk: 0 cows` for 3 held cows.
+    A file that's cut at the end of a row is valid, so question 1's warning wouldn't be enough. Saving by
+    renaming a new file was always safe.
+12. **Should texts that look the same be equal?** `holds where drug = "dry cow tube"` misses a cell with a
+    no-break space between its words, or an invisible U+200B or U+200E at its end, as pasted text may have.
+
+Breedings:
+
+13. **Should a lactation's name be refused in a test of other lactations' breedings?** It means the current
+    lactation, as README.md says, so last lactation's breedings can seem to be this one's. The example's
+    cow 103 is in lactation 2 and hasn't been bred in it, but
+    `count(lactations.breedings where lactation = 2)` is 2.
+14. **Should a breeding that's entered twice be refused?** Two rows with the same cow, date and sire are 2
+    tries. If just the upper one says `pregnant`, she's off "Dry off" and "Due to calve", and back on
+    "Pregnancy check".
+
+Others:
+
+15. **Should sorting by a quoted text be refused?** `show milk_clear_on as "sell again on" sort by "sell
+    again on"` is accepted and sorts by tag, so the example's 2027-01-14 comes before its 2027-01-10.
+16. **Should a series show a `-` for each missing value?** Without one, columns don't pair up. "Held, not
+    milking" shows `penicillin, tube` beside just `4 days`, which is the tube's.
+17. **Is leaving an event to warn of?** README.md promises a warning for events after the day of the
+    lists. A birth gets one, but with 2027-12-30 typed for 2026-12-30 in `left`, a sold cow stays listed.
+18. **Should a file that isn't UTF-8 be reported with a line?** One `é` in a note, saved as Windows-1252,
+    stops every list with just `treatments.csv: it isn't UTF-8 text`.
