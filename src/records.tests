@@ -540,6 +540,17 @@ table two_rows(file: File) -> (Str, Str) {
   :dryoffs    => ("7,2025-01-01", "7,2026-01-01")
 }
 
+// The other files are right, and have what those two rows need.
+fn with_file(file: File, text: Str) -> Files {
+  match file {
+    :cows => Files { ..with_rows(), cows: text }
+    :calvings => Files { ..with_rows(), calvings: text }
+    :breedings => Files { ..with_rows(), breedings: text }
+    :treatments => Files { ..with_rows(), treatments: text }
+    :dryoffs => Files { ..with_dry_offs(""), dryoffs: text }
+  }
+}
+
 type Layout = notes_first | notes_last | short_rows
 
 test "however the lines of any file end, each row is kept or the file is refused" {
@@ -572,15 +583,7 @@ fn expect_both_rows_or_refusal(file: File, layout: Layout, notes: [Note], ending
     text.add(endings[at].text)
   }
 
-  files = match file {
-    :cows => Files { ..with_rows(), cows: text }
-    :calvings => Files { ..with_rows(), calvings: text }
-    :breedings => Files { ..with_rows(), breedings: text }
-    :treatments => Files { ..with_rows(), treatments: text }
-    :dryoffs => Files { ..with_dry_offs(""), dryoffs: text }
-  }
-
-  herd = parse(files) catch _ {
+  herd = parse(with_file(file, text)) catch _ {
     expect layout is :short_rows
       or notes.has(:ditto)
       or endings.any(ending => ending is not :lf | :cr_lf)
@@ -588,6 +591,48 @@ fn expect_both_rows_or_refusal(file: File, layout: Layout, notes: [Note], ending
   }
 
   expect herd.sum(cow => event_days(cow, file).size) == 2
+}
+
+test "whatever is between any header and its only row, the row is kept or the file is refused" {
+  file = each(File.all)
+  other = each("notes", "weight 2026", "", "lost", "after_calving_days")
+  headings = file.columns.split(',').list() + [other]
+  cells = two_rows(file).0.split(',').list() + [""]
+  for between in ["", " ", "\t", ",", ";", "\u{b}", "\u{feff}", "\n"] {
+    for first in 0..cells.size {
+      for quote in ["", "\""] {
+        text = as_line(headings, first, quote) + between + as_line(cells, first, quote)
+        herd = parse(with_file(file, text)) catch _ {
+          expect between != "\n"
+          continue
+        }
+
+        expect herd.sum(cow => event_days(cow, file).size) == 1
+      }
+    }
+  }
+}
+
+// Starts with the cell at `first`, and goes round.
+fn as_line(cells: [Str], first: Size, quote: Str) -> Text {
+  List.filled_by(cells.size, at => "{quote}{cells[(first + at) % cells.size]}{quote}").join(",")
+}
+
+test "a heading is refused if it has a date anywhere, and not if it only has digits" {
+  file = each(File.all)
+  for before in ["", "é", "1", "2026-", "seen on "] {
+    for after in ["", "é", "1", "-01"] {
+      for date in ["2027-01-05", "0001-01-01", "2028-02-29"] {
+        heading = "{before}{date}{after}"
+        expect problems_in(with_file(file, "{heading},{file.columns}"))
+          .starts_with("{file.name}:1: the heading \"{heading}\" has a date")
+      }
+
+      for other in ["2026", "20270105", "2027-1-5", "1/5/2027", "1234-56-78"] {
+        expect problems_in(with_file(file, "{before}{other}{after},{file.columns}")) == ""
+      }
+    }
+  }
 }
 
 test "each kind of event is warned of until its day comes" {
