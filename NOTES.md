@@ -17,7 +17,7 @@
    row is wrong, I'm told where, and get no lists at all.
 5. A day's lists count only what had happened by that day.
 6. No line of a query and no row of my records is lost in silence because of how the line before it
-   ends.
+   ends. A row with a date is never lost in silence by being joined to its header.
 7. No list is ever made from records in which a cow has two calvings 1 to 30 days apart.
 8. A cow that has calved is either milking or dry, never both. A dry-off from an earlier lactation
    never makes her dry in this one.

@@ -55,6 +55,10 @@ A wrong row is reported with its line, and then no lists are printed. Events aft
 are left out, with a warning in case a date is mistyped. A file needn't end with a line break, so one
 that's cut short goes unnoticed if what's left is valid, as when a last `49` days becomes `4`.
 
+A row that's added to a header with no line break becomes part of the header. Every row has a date, so a
+header is refused if any heading has a date anywhere in it, written as YYYY-MM-DD. A joined row with no
+date in that form goes unnoticed, as when its only date is `1/5/2027` or the impossible `2027-02-30`.
+
 - **Lactations.** Lactation 0 starts at birth, and each calving starts the next. A breeding or a dry-off
   on the day of a calving belongs to the one that ends.
 - **A lactation has at most one dry-off,** and lactation 0 has none. Any other is refused, whatever the
@@ -205,7 +209,7 @@ The proofs assume that Stet's libraries do what they claim, as for sorting.
 Only tested:
 - Reading the records: that no row is dropped in silence, that each cow gets the dates and numbers that
   you entered, which rows are reported and in what words, and the warnings. So is when dryoffs.csv and
-  `after_calving_days` are needed. REVIEWS.md has a case in which a file's first row is lost.
+  `after_calving_days` are needed.
 - Reading a query file: that no line is lost, that it's understood as you wrote it, that a file with no
   mistake is accepted, and each mistake's words and place.
 - The answers of `and`, `or`, `not`, `else`, `is missing`, `where` and `let`, and which lactation,

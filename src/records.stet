@@ -255,6 +255,14 @@ fn Files.each_row(self, file: File, add: fn(Row) fails BadRow) -> List<Problem> 
 fn columns_of(header: [Text], own: Columns) -> List<Text> {
   if may_hide_rows(header) { fail BadRow { message: runaway_quote } }
 
+  // Every row has a date, and one that's appended to a header with no line break is more headings.
+  if header.first_where(heading => days.has_date(heading)) is some(heading) {
+    fail BadRow {
+      message: "the heading \"{heading}\" has a date in it, "
+        + "so a row may have been joined to the header",
+    }
+  }
+
   names = header.map(name => unicode.name_key(name))
   for column in own.needed + own.optional {
     found = names.count(name => name == column)
