@@ -43,3 +43,68 @@ test "a row that's joined to its header gives no lists" with scenarios {
   expect Farm { breedings }.run()
     == refusal("r/breedings.csv:1: the heading \"2026-04-10\" {joined}")
 }
+
+test "a `let` can't take a list's `where`" with scenarios {
+  farm = Farm {
+    queries: "list \"OK for the tank\"\n  let given = treatments\n  where milking and not on_hold\n",
+    treatments: "{treatments_header}\n{penicillin}\n",
+  }
+
+  stderr = """
+    q:3:3: this `where` would belong to `let given`, and not to the list above it
+      |   where milking and not on_hold
+      |   ^^^^^
+      Move the `let` above the list, or put its value in parentheses.
+
+    """
+  expect farm.run(each("check q", "run q r --on 2027-01-06"))
+    == CommandResult { exit_code: 1, stderr }
+}
+
+test "nor can a later `let`, below a list that has other parts" with scenarios {
+  queries = """
+    list "OK" show age
+    let wait = 3 days
+    let given = treatments where milking
+    list "Held" where on_hold
+    """
+  result = Farm { queries }.run("check q")
+  expect result.exit_code == 1 and result.stdout == "" and result.stderr.starts_with("q:3:24: ")
+}
+
+test "other definitions may have a `where`, and a heading may have a year" with scenarios {
+  farm = Farm {
+    queries: """
+      let pen = treatments where drug = "penicillin"
+      list "All" show count(pen) as "pen"
+      let tubes = (treatments where drug = "tube")
+      let long = count(treatments where withholding > 5 days)
+      list "Tubed" where any(tubes) show long
+      let recent = treatments where today - last_dose < 7 days
+      list "Recent" where any(recent)
+      """,
+    cows: "cow,born,left,weight 2026\n1,2022-01-01,,610\n2,2022-02-01,,640\n",
+    calvings: "cow,date\n1,2026-01-01\n2,2026-02-01\n",
+    breedings: "cow,date,sire,checked,result,lost",
+    treatments: "{treatments_header}\n{penicillin}\n2,tube,2026-12-01,2026-12-01,7,\n",
+  }
+
+  stdout = """
+    Lists for 2027-01-06, with 2 cows in the herd
+
+    All: 2 cows
+    cow  pen
+    1      1
+    2      0
+
+    Tubed: 1 cow
+    cow  long
+    2       1
+
+    Recent: 1 cow
+    cow
+    1
+
+    """
+  expect farm.run() == CommandResult { stdout }
+}
