@@ -74,3 +74,48 @@ test "digits with a mark between them are one value or a mistake, unless it's an
   expect query.columns.size == 1
   expect query.columns[0].value.form is :count(_) or mark is '+' | '*' | '<' | '=' | '>'
 }
+
+// Each word is followed by a space. A ^ marks the first `where` that's outside a `let`'s
+// parentheses.
+table Piece      | words: Str {
+  bare_list      | `list "A" `
+  shown_list     | `list "A" show a where b `
+  sorted_list    | `list "A" sort by a `
+  picked_list    | `list "A" where a `
+  plain_let      | `let x = a `
+  quoted_let     | `let x = "where" `
+  enclosed_let   | `let x = ( a where b where c ) `
+  calling_let    | `let x = count ( a where b ) > 1 `
+  open_let       | `let x = a ^where b `
+  twice_open_let | `let x = not a or b ^where c where d `
+  half_open_let  | `let x = ( a where b ) . c ^where ( d ) `
+}
+
+table Gap | text: Str {
+  space   | " "
+  line    | "\n"
+  indent  | "\r\n  "
+  comment | " # ( where list\n\n"
+}
+
+test "however it's laid out, a `let` is refused just if its `where` could be a list's" (
+  pieces: List<(Piece, Gap)>,
+) {
+  var text = "", last_list: Piece? = none, doubtful = List<Size>()
+  for (piece, gap) in pieces {
+    if piece.words.starts_with("list") { last_list = piece }
+
+    (before, after) = piece.words.replace(" ", gap.text).cut('^')
+    text.add(before)
+    rest = after else continue
+    if last_list is some(list) and list is not :picked_list { doubtful.push(text.size) }
+    text.add(rest)
+  }
+
+  statements = parse(text) catch e {
+    expect doubtful.first() == e.span.start and text[e.span.start..e.span.end] == "where"
+    return
+  }
+
+  expect doubtful.is_empty() and statements.size == pieces.size
+}
