@@ -99,6 +99,10 @@ line break, here or in the records.
 
 `where`, `show` and `sort by` are each optional. The tag is always shown, and breaks ties in the order.
 
+From a list that has no `where` of its own, up to the next list or the end of the file, it's a mistake
+for a `let` to have a `where` outside parentheses, since that could be meant for the list. Move the `let`
+above the list, or put its value in parentheses, as in `let tubes = (treatments where drug = "tube")`.
+
 | Type | Written as | Arithmetic |
 |-|-|-|
 | date | `2027-01-06` | date ± duration is a date, and date − date is a duration |

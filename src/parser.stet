@@ -28,7 +28,7 @@ pub fn parse(text: Str) -> List<Statement> {
   statements
 }
 
-type Parser { text: Str, tokens: List<Token>, at: Size = 0 }
+type Parser { text: Str, tokens: List<Token>, at: Size = 0, last_list_lacks_where: Bool = false }
 
 fn Parser.statement(edit self) -> Statement {
   if @eat("let") { return :definition(@definition()) }
@@ -44,13 +44,26 @@ fn Parser.definition(edit self) -> Definition {
   name = @word("a new name")
   name_span = @last_span()
   @need("=")
-  Definition { name, name_span, value: @expression() }
+  if not @last_list_lacks_where { return Definition { name, name_span, value: @expression() } }
+
+  // A `where` here may be meant for that list, which would otherwise have every cow.
+  value = @either()
+  if @eat("where") {
+    fail Mistake {
+      span: @last_span(),
+      message: "this `where` would belong to `let {name}`, and not to the list above it",
+      hint: "Move the `let` above the list, or put its value in parentheses.",
+    }
+  }
+
+  Definition { name, name_span, value }
 }
 
 fn Parser.query(edit self) -> Query {
   title = @quoted("the list's title, in double quotes")
   title_span = @last_span()
   condition: Expression? = if @eat("where") { @expression() } else { none }
+  @last_list_lacks_where = condition is none
 
   var columns = List<Column>(), order = List<SortKey>()
   if @eat("show") {
