@@ -108,3 +108,35 @@ test "other definitions may have a `where`, and a heading may have a year" with 
     """
   expect farm.run() == CommandResult { stdout }
 }
+
+fn absence_warning(file: Str, column: Str, ignored: Str) -> Text {
+  "herd: warning: {file} has no `{column}` column, and these headings are ignored: {ignored}. "
+    + "Mend one that's misspelt, or add the column, even empty\n"
+}
+
+test "a misspelt optional heading is warned of, even with --list" with scenarios {
+  farm = Farm {
+    queries: """
+      list "Pregnant" where last(breedings).found_pregnant
+      list "Held" where on_hold show milk_clear_on as "clear"
+      """,
+    breedings: """
+      cow,date,sire,checked,result,loss
+      1,2026-04-10,Bolt,2026-05-20,pregnant,2026-12-28
+      """,
+    treatments: "cow,drug,first_dose,last_dose,withholding_days,after calving days\n{penicillin}\n",
+    dryoffs: none,
+  }
+
+  stdout = """
+    Lists for 2027-01-06, with 1 cow in the herd
+
+    Held: 1 cow
+    cow  clear
+    1    2027-01-10
+
+    """
+  stderr = absence_warning("breedings.csv", "lost", `"loss"`)
+    + absence_warning("treatments.csv", "after_calving_days", `"after calving days"`)
+  expect farm.run("run q r --on 2027-01-06 --list Held") == CommandResult { stdout, stderr }
+}
