@@ -140,3 +140,61 @@ test "a misspelt optional heading is warned of, even with --list" with scenarios
     + absence_warning("treatments.csv", "after_calving_days", `"after calving days"`)
   expect farm.run("run q r --on 2027-01-06 --list Held") == CommandResult { stdout, stderr }
 }
+
+// A heading that's added to each file, and how it's named if it's ignored.
+table Extra     | cell: Str             | named: Str {
+  empty         | ""                    | ""
+  spaces        | " \u{a0}"             | ""
+  notes         | "Notes"               | `"Notes"`
+  padded        | " loss "              | `"loss"`
+  quoted        | `"after, calving"`    | `"after, calving"`
+  escape        | "lo\u{1b}st"          | "\"lo\u{fffd}st\""
+  lost          | " Lost"               | `"Lost"`
+  after_calving | "After_Calving_Days " | `"After_Calving_Days"`
+}
+
+type Extras = List<Extra> where it.size <= 4
+
+test "where an optional column is absent, each heading that could be meant for it is named" (
+  first: Extras,
+  last: Extras,
+) with scenarios {
+  // An optional column can't be there twice.
+  var extras = List<Extra>(), before = "", after = ""
+  for at, extra in first + last {
+    if extra is :lost | :after_calving and extras.has(extra) { continue }
+
+    extras.push(extra)
+    if at < first.size { before.add("{extra.cell},") } else { after.add(",{extra.cell}") }
+  }
+
+  farm = Farm {
+    queries: `list "All"`,
+    cows: "{before}cow,born,left{after}",
+    calvings: "{before}cow,date{after}",
+    breedings: "{before}Cow, date,sire,checked,result{after}",
+    treatments: "\n{before}cow,drug,first_dose,last_dose,withholding_days{after}\n",
+    dryoffs: none,
+  }
+
+  ignored = extras.map(extra => extra.named).filter(name => name != "").join(", ")
+  var stderr = ""
+  if ignored != "" and not extras.has(:lost) {
+    stderr.add(absence_warning("breedings.csv", "lost", ignored))
+  }
+
+  if ignored != "" and not extras.has(:after_calving) {
+    stderr.add(absence_warning("treatments.csv", "after_calving_days", ignored))
+  }
+
+  stdout = "Lists for 2027-01-06, with 0 cows in the herd\n\nAll: 0 cows\n"
+  expect farm.run() == CommandResult { stdout, stderr }
+}
+
+test "a header that's refused gets no warning as well" with scenarios {
+  result = Farm { treatments: "cow,drug,first_dose,last_dose,withholding_days,notes\n" }.run()
+  expect result == refusal(
+    "r/treatments.csv:1: there's no `after_calving_days` column. "
+      + "The first row needs {treatments_header}"
+  )
+}
