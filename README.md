@@ -43,9 +43,12 @@ and other columns are ignored. Lines end with LF or CR LF. Dates are written as 
 A folder may lack dryoffs.csv, unless any list or definition in the query file uses `dried_off`, `dry`
 or `milking`, even with `--list`. If it's there but can't be read, that's always reported. With
 dryoffs.csv, treatments.csv has to have `after_calving_days`. Without, that column is optional and
-counts if it's there, so a misspelt one goes unnoticed. A dryoffs.csv with just its header prevents that.
+counts if it's there. breedings.csv may always leave out `lost`.
 
-breedings.csv may leave out the column `lost`, so a misspelt one goes unnoticed too.
+If a file lacks its optional column, and has other headings that are ignored, one of those may be that
+column, misspelt. So whenever lists are printed, the file gets a warning on standard error, which names
+each ignored heading that isn't blank. The lists and the exit code are as they'd be without it. Adding
+the column, even empty, ends the warning.
 
 Put a pregnancy check on the row of her latest breeding. A breeding has one check, so a recheck replaces
 it, which changes the lists of earlier days. For a course of treatment that's under way, enter the

@@ -82,11 +82,14 @@ fn run(text: Str, folder: cli.File, options: RunOptions) -> Text {
   queries = chosen_queries(program, options.list)
   today = if options.on is some(date) { date.day_number() } else { local_today() }
   herd = read_herd(folder, program.needs_dry_offs)
-  for warning in records.future_warnings(herd, today) {
+  warn(records.future_warnings(herd, today))
+  report.lists(program, queries, herd, today)
+}
+
+fn warn(warnings: [Text]) {
+  for warning in warnings {
     io.print_error("herd: warning: {printf.replace_control_chars(warning)}")
   }
-
-  report.lists(program, queries, herd, today)
 }
 
 fn chosen_queries(program: Program, title: Text?) -> List<Query> {
@@ -126,7 +129,7 @@ fn read_herd(folder: cli.File, needs_dry_offs: Bool) -> List<Cow> {
     },
   }
 
-  records.parse(files) catch invalid {
+  herd = records.parse(files) catch invalid {
     lines = invalid.problems.map(problem => {
       place = "{folder.text().trim_suffix("/")}/{problem.file.file_name()}:{problem.line}"
       printf.replace_control_chars("{place}: {problem.message}")
@@ -134,6 +137,9 @@ fn read_herd(folder: cli.File, needs_dry_offs: Bool) -> List<Cow> {
 
     fail Stop { cause: :wrong_input, message: lines.join("\n") }
   }
+
+  warn(records.heading_warnings(files))
+  herd
 }
 
 // A link that leads nowhere counts, so that it's reported when it can't be read.

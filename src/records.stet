@@ -44,6 +44,8 @@ fn Files.text_of(self, file: File) -> Str? {
 
 data Columns { needed: List<Str>, optional: List<Str> = [] }
 
+fn Columns.has(self, name: Str) -> Bool { @needed.has(name) or @optional.has(name) }
+
 // A folder with dry-offs has to have the column of days after calving. Otherwise it would be
 // ignored if it were misspelt, and holds would end early.
 fn Files.own_columns(self, file: File) -> Columns {
@@ -179,6 +181,32 @@ fn match_treatments(edit cow: Cow) -> List<Problem> {
   }
 
   problems
+}
+
+// Returns a warning for each file that lacks an optional column and has headings that are ignored,
+// since one of those may be that column, misspelt. It's for files that `parse` has accepted.
+pub fn heading_warnings(files: Files) -> List<Text> {
+  var warnings = List<Text>()
+  for file in File.all {
+    var reader = csv.reader(files.text_of(file) else continue, ',')
+    _ = reader.next() catch _ { panic("an accepted file has a header") }
+
+    own = files.own_columns(file)
+    names = reader.row.map(heading => unicode.name_key(heading))
+    absent = own.optional.first_where(column => not names.has(column)) else continue
+    ignored = reader.row
+      .map(heading => unicode.trim(heading))
+      .filter(heading => not heading.is_empty() and not own.has(unicode.name_key(heading)))
+    if ignored.is_empty() { continue }
+
+    warnings.push(
+      "{file.file_name()} has no `{absent}` column, and these headings are ignored: "
+        + ignored.map(heading => "\"{heading}\"").join(", ")
+        + ". Mend one that's misspelt, or add the column, even empty"
+    )
+  }
+
+  warnings
 }
 
 // Returns a warning for each file with events that are yet to come, which no list counts. That's
