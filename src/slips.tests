@@ -198,3 +198,17 @@ test "a header that's refused gets no warning as well" with scenarios {
       + "The first row needs {treatments_header}"
   )
 }
+
+test "a ditto mark is reported at its own row, and not at the next quoted note" with scenarios {
+  treatments = """
+    {treatments_header},notes
+    1,penicillin,2026-03-01,2026-03-01,4,,"
+    1,penicillin,2026-06-01,2026-06-01,4,,
+    1,tube,2027-01-05,2027-01-05,4,,"left, rear"
+
+    """
+  expect Farm { treatments }.run() == refusal(
+    "r/treatments.csv:2: quotes make this row run on to line 4, "
+      + "where there's text after a cell's closing quote"
+  )
+}
