@@ -402,6 +402,11 @@ test "each row with too few or too many cells is reported" {
     """
 }
 
+fn runs_on(reach: Str) -> Text {
+  "a double quote on this line runs on {reach}, and may hide a row. "
+    + "If it's a note, take out its commas or its line breaks"
+}
+
 // To CSV, these are one row with a note of two lines.
 test "ditto marks in a column of notes can't hide a row" {
   treatments = """
@@ -410,7 +415,7 @@ test "ditto marks in a column of notes can't hide a row" {
     7,pen,2025-02-01,2025-02-01,4,"
     7,pen,2025-03-01,2025-03-01,4,"
     """
-  expect problems_in(Files { ..with_rows(), treatments }) == "treatments:3: {runaway_quote}"
+  expect problems_in(Files { ..with_rows(), treatments }) == "treatments:3: {runs_on("to line 4")}"
 }
 
 test "ditto marks can't hide a row that's also mistyped or short" {
@@ -421,18 +426,19 @@ test "ditto marks can't hide a row that's also mistyped or short" {
     "7,\",2025-2-1,2025-2-1,40,,\n7,\",2025-03-01,2025-03-01,4,,",
   )
   treatments = "cow,drug,first_dose,last_dose,withholding_days,notes,vet\n{rows}"
-  expect problems_in(Files { ..with_rows(), treatments }) == "treatments:2: {runaway_quote}"
+  expect problems_in(Files { ..with_rows(), treatments }) == "treatments:2: {runs_on("to line 3")}"
 }
 
 test "a quote in the header can't hide a row" {
   expect problems_in(Files { ..with_rows(), calvings: "cow,date,\"notes\n7,2025-01-01,\"\n" })
-    == "calvings:1: {runaway_quote}"
+    == "calvings:1: {runs_on("to line 2")}"
 }
 
 test "ditto marks can't hide a row that follows a CR alone" {
   treatments = "cow,drug,first_dose,last_dose,withholding_days,note\n"
     + "7,dry cow tube,2026-11-25,2026-11-25,49,\"\r7,mastitis tube,2027-01-04,2027-01-06,3,\"\n"
-  expect problems_in(Files { ..with_rows(), treatments }) == "treatments:2: {runaway_quote}"
+  expect problems_in(Files { ..with_rows(), treatments })
+    == "treatments:2: {runs_on("into the lines below")}"
 }
 
 test "a file whose lines end with U+2028 isn't taken for a header with no rows" {
@@ -474,8 +480,7 @@ test "a note may have several lines, or commas and dates" {
 test "a note with both a line break and a comma is refused, since it could be a mistyped row" {
   note = each("hard pull,\nvet came, twice, on 2025-01-02", "seen,\n2025-01-02")
   expect problems_in(Files { ..with_rows(), calvings: "cow,date,notes\n7,2025-01-01,\"{note}\"\n" })
-    == "calvings:2: a double quote on this line runs on into the lines below, and may hide a row. "
-      + "If it's a note, take out its commas or its line breaks"
+    == "calvings:2: {runs_on("to line 3")}"
 }
 
 table Note  | cell: Str {
@@ -633,6 +638,50 @@ test "a heading is refused if it has a date anywhere, and not if it only has dig
       }
     }
   }
+}
+
+// The last cell of a wrong row or header.
+table Fault     | cell: Str {
+  unclosed      | "\"sore\n\n7,"
+  inches        | `cut 2"`
+  after_quote   | `"sore" foot`
+  ditto         | "\"\n\n7,\"left, rear\""
+  two_dittos    | "\"\r\n7,\n7,\""
+  cr_alone      | "sore\rfoot"
+  unicode_break | "sore\u{2028}7,"
+  extra_cells   | "cow,cow"
+}
+
+// Where the stray marks are, in lines below the start of that cell.
+fn Fault.marks(self) -> List<Int> {
+  match self {
+    :unclosed | :inches | :after_quote | :cr_alone => [0]
+    :ditto => [2]
+    :two_dittos => [0, 2]
+    :unicode_break | :extra_cells => []
+  }
+}
+
+// Adds a wrong line to the text, with a note before its cells that runs over several lines.
+fn expect_reported_where_it_begins(file: File, above: Str, cells: Str) {
+  start = above.count("\n") + 1
+  for fault in Fault.all {
+    for breaks in 0..=2 {
+      note = "\"sore{"\n".repeat(breaks)}\""
+      found = problems_in(with_file(file, "{above}{note},{cells},{fault.cell}\n"))
+      expect found.starts_with("{file.name}:{start}: ") and found.lines().size == 1
+      for below in 1..=6 {
+        expect found.contains("line {start + below}") == fault.marks().has(below - breaks)
+      }
+    }
+  }
+}
+
+test "a wrong row is reported where it begins, with the later lines that have a wrong quote" {
+  file = each(File.all)
+  (first, second) = two_rows(file)
+  between = each("", "\r\n\n", ",,\n", "\"a\nb\",{first},\"\"\"c\r\n\"\n\n")
+  expect_reported_where_it_begins(file, "notes,{file.columns},vet\n{between}", second)
 }
 
 test "each kind of event is warned of until its day comes" {
