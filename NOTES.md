@@ -27,6 +27,7 @@
 11. Only a calving ends a treatment's wait, and a `lost` date doesn't. If a cow comes into milk after
     losing her calf, I enter that day as a calving too.
 12. A list is never left without its `where` because a `let` took it.
+13. A wrong row is always reported at the line where it begins.
 
 ## Other rules
 - Every file but dryoffs.csv has to exist. A file needs its header even if it has no rows, and can't

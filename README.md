@@ -54,9 +54,12 @@ Put a pregnancy check on the row of her latest breeding. A breeding has one chec
 it, which changes the lists of earlier days. For a course of treatment that's under way, enter the
 planned last dose.
 
-A wrong row is reported with its line, and then no lists are printed. Events after the day of the lists
-are left out, with a warning in case a date is mistyped. A file needn't end with a line break, so one
-that's cut short goes unnoticed if what's left is valid, as when a last `49` days becomes `4`.
+A wrong row is reported at the line where it begins, and then no lists are printed. If quotes make it
+run over several lines, and one is wrong on a later line, the message gives that line too.
+
+Events after the day of the lists are left out, with a warning in case a date is mistyped. A file needn't
+end with a line break, so one that's cut short goes unnoticed if what's left is valid, as when a last
+`49` days becomes `4`.
 
 A row that's added to a header with no line break becomes part of the header. Every row has a date, so a
 header is refused if any heading has a date anywhere in it, written as YYYY-MM-DD. A joined row with no

@@ -247,15 +247,16 @@ fn Files.each_row(self, file: File, add: fn(Row) fails BadRow) -> List<Problem> 
   text = @text_of(file) else return []
   var problems = List<Problem>()
   joins = joining_breaks(text)
+
+  // A named reader would refuse two columns with one name, even if neither is used.
+  var reader = csv.reader(text, ',')
   {
-    // A named reader would refuse two columns with one name, even if neither is used.
-    var reader = csv.reader(text, ',')
     _ = reader.next()
     if joins.get(reader.line) is some(c) {
       return [Problem { file, line: reader.line, message: line_breaks.complaint(c) }]
     }
 
-    columns = columns_of(reader.row, @own_columns(file)) catch e {
+    columns = columns_of(reader, @own_columns(file)) catch e {
       return [Problem { file, line: 1, message: e.message }]
     }
 
@@ -272,7 +273,14 @@ fn Files.each_row(self, file: File, add: fn(Row) fails BadRow) -> List<Problem> 
       }
     }
   } catch e {
-    problems.push(Problem { file, line: e.line, message: "{e.kind.message()}" })
+    // The reader is still at the start of the row, which may be far above where it went wrong.
+    lead: Text = if e.line > reader.line {
+      "quotes make this row run on to line {e.line}, where "
+    } else {
+      ""
+    }
+
+    problems.push(Problem { file, line: reader.line, message: "{lead}{e.kind.message()}" })
   }
 
   problems
@@ -280,18 +288,18 @@ fn Files.each_row(self, file: File, add: fn(Row) fails BadRow) -> List<Problem> 
 
 // Returns the names in the header, which has each of the file's own columns once, unless it's
 // optional and left out.
-fn columns_of(header: [Text], own: Columns) -> List<Text> {
-  if may_hide_rows(header) { fail BadRow { message: runaway_quote } }
+fn columns_of(reader: csv.Reader, own: Columns) -> List<Text> {
+  refuse_runaway_quotes(reader)
 
   // Every row has a date, and one that's appended to a header with no line break is more headings.
-  if header.first_where(heading => days.has_date(heading)) is some(heading) {
+  if reader.row.first_where(heading => days.has_date(heading)) is some(heading) {
     fail BadRow {
       message: "the heading \"{heading}\" has a date in it, "
         + "so a row may have been joined to the header",
     }
   }
 
-  names = header.map(name => unicode.name_key(name))
+  names = reader.row.map(name => unicode.name_key(name))
   for column in own.needed + own.optional {
     found = names.count(name => name == column)
     if found > 1 { fail BadRow { message: "two columns are named `{column}`" } }
@@ -306,7 +314,7 @@ fn columns_of(header: [Text], own: Columns) -> List<Text> {
 }
 
 fn row_of(reader: csv.Reader, columns: [Text]) -> Row {
-  if may_hide_rows(reader.row) { fail BadRow { message: runaway_quote } }
+  refuse_runaway_quotes(reader)
   if reader.row.size != columns.size {
     cells = reader.row.size.with_noun("cell", "cells")
     fail BadRow { message: "this row has {cells}, but the first row has {columns.size}" }
@@ -315,14 +323,22 @@ fn row_of(reader: csv.Reader, columns: [Text]) -> Row {
   Row { line: reader.line, columns, cells: reader.row }
 }
 
-const runaway_quote = "a double quote on this line runs on into the lines below, and may hide a "
-  + "row. If it's a note, take out its commas or its line breaks"
-
 // Two stray quotes in one column, such as ditto marks, are valid CSV, and all that's between them
 // is one cell. The rows in it may be mistyped or short, so all that they're sure to leave there is
 // a line break and a comma.
-fn may_hide_rows(row: [Text]) -> Bool {
-  row.any(text => text.has(',') and text.chars.any(c => line_breaks.is_break(c)))
+fn refuse_runaway_quotes(reader: csv.Reader) {
+  at = reader.row.find_where(text => text.has(',') and text.chars.any(c => line_breaks.is_break(c)))
+    else return
+
+  // Lines are numbered by their LFs, so with any other break the two quotes share a number.
+  opens = reader.line + reader.row[..at].sum(text => text.count("\n"))
+  closes = opens + reader.row[at].count("\n")
+  start: Text = if opens > reader.line { "line {opens}" } else { "this line" }
+  reach: Text = if closes > opens { "to line {closes}" } else { "into the lines below" }
+  fail BadRow {
+    message: "a double quote on {start} runs on {reach}, and may hide a row. "
+      + "If it's a note, take out its commas or its line breaks",
+  }
 }
 
 // Outside quotes, the reader refuses a CR alone, but takes a Unicode line break for part of a cell.
