@@ -212,3 +212,13 @@ test "a ditto mark is reported at its own row, and not at the next quoted note" 
       + "where there's text after a cell's closing quote"
   )
 }
+
+test "a wrong header below blank lines is reported at its own line" with scenarios {
+  expect Farm { dryoffs: "\n\ncow,day\n" }.run()
+    == refusal("r/dryoffs.csv:3: there's no `date` column. The first row needs cow,date")
+
+  expect Farm { calvings: "\ndate,cow,notes2026-01-01,1,\n" }.run() == refusal(
+    "r/calvings.csv:2: the heading \"notes2026-01-01\" has a date in it, "
+      + "so a row may have been joined to the header"
+  )
+}
