@@ -684,6 +684,21 @@ test "a wrong row is reported where it begins, with the later lines that have a 
   expect_reported_where_it_begins(file, "notes,{file.columns},vet\n{between}", second)
 }
 
+test "a wrong header is reported where it begins, whatever is wrong with it" {
+  file = each(File.all)
+  above = each("", "\n", "\u{feff}\r\n\n")
+  expect_reported_where_it_begins(file, above, file.columns)
+
+  for header in ["cow", " ", "{file.columns},\"a\nb\",COW", "{file.columns},2027-01-05"] {
+    expect problems_in(with_file(file, "{above}{header}\n{two_rows(file).0}"))
+      .starts_with("{file.name}:{above.count("\n") + 1}: ")
+  }
+}
+
+test "a file of just blank lines is reported at line 1" {
+  expect problems_in(with_file(:calvings, "\n\r\n\n")).starts_with("calvings:1: there's no `cow`")
+}
+
 test "each kind of event is warned of until its day comes" {
   herd = parse(
     with_rows(
