@@ -27,11 +27,12 @@
 11. Only a calving ends a treatment's wait, and a `lost` date doesn't. If a cow comes into milk after
     losing her calf, I enter that day as a calving too.
 12. A list is never left without its `where` because a `let` took it.
-13. A wrong row is always reported at the line where it begins.
+13. A wrong row or header is always reported at the line where it begins.
 
 ## Other rules
 - Every file but dryoffs.csv has to exist. A file needs its header even if it has no rows, and can't
-  have one of its own columns twice, even an optional one.
+  have one of its own columns twice, even an optional one. A file with no header, or just
+  empty lines, is reported at line 1.
 - A row needs as many cells as the header, unless they're all blank.
 - Tags and titles are matched without regard to case, and spaces around a cell are dropped. 7 and 007
   are different tags. A tag can't be used for two cows, even if one has left.

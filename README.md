@@ -54,8 +54,8 @@ Put a pregnancy check on the row of her latest breeding. A breeding has one chec
 it, which changes the lists of earlier days. For a course of treatment that's under way, enter the
 planned last dose.
 
-A wrong row is reported at the line where it begins, and then no lists are printed. If quotes make it
-run over several lines, and one is wrong on a later line, the message gives that line too.
+A wrong row or header is reported at the line where it begins, and then no lists are printed. If quotes
+make it run over several lines, and one is wrong on a later line, the message gives that line too.
 
 Events after the day of the lists are left out, with a warning in case a date is mistyped. A file needn't
 end with a line break, so one that's cut short goes unnoticed if what's left is valid, as when a last

@@ -257,7 +257,7 @@ fn Files.each_row(self, file: File, add: fn(Row) fails BadRow) -> List<Problem> 
     }
 
     columns = columns_of(reader, @own_columns(file)) catch e {
-      return [Problem { file, line: 1, message: e.message }]
+      return [Problem { file, line: reader.line, message: e.message }]
     }
 
     while reader.next() {
