@@ -1,10 +1,9 @@
 # Notes
 
 ## Open questions about the spec
-- **Does a loss count on the lists of a day before it?** The ticket says that a breeding with a `lost`
-  date is `found_open`, but rule 5 says that a day's lists count only what had happened by then. We keep
-  rule 5: from the check until the day before the loss, it's `found_pregnant` and `lost` is missing. The
-  loss is warned of, like any event that's yet to come.
+- **Does an impossible date in a heading, such as 2027-02-30, count as a date?** We say that it doesn't,
+  as everywhere else, so a heading such as `lot 1234-56-78` is accepted. A row that's joined to its
+  header goes unnoticed if all its dates are impossible.
 
 ## Rules that must always hold
 1. A breeding from an earlier lactation never counts toward this one, and none from this one is lost.
@@ -38,6 +37,10 @@
   are different tags. A tag can't be used for two cows, even if one has left.
 - A calving, a breeding, a dry-off or a first dose is refused if it's before the cow's birth or after
   she left, and so is a calving on the day of her birth.
+- A loss doesn't count on the lists of a day before it: the breeding is `found_pregnant`, `lost` is
+  missing, and the loss is warned of. A `left` that's yet to come isn't warned of.
+- Each row of breedings.csv is a breeding of its own, with its own check and loss, even if it repeats
+  another.
 - A loss stays with its breeding, in that breeding's lactation. It isn't refused for coming after a
   later breeding or calving.
 - A treatment is refused if either period runs past the year 9999, whatever the day of the lists. While
@@ -54,6 +57,12 @@
   dry-off in lactation 0 is reported once, as having no earlier calving.
 - `dry`, `milking` or `dried_off` in a comment or in quotes doesn't make dryoffs.csv needed. A link of
   that file's name that leads nowhere is a file that can't be read.
+- A file that isn't UTF-8 is reported with no line. One that another program is still writing is read as
+  it stands, with no warning.
+- Texts that only look alike aren't equal, as when one has a no-break space or an invisible character.
+- Sorting by a quoted text sorts by that text, and not by the column with that heading, so it changes
+  nothing.
+- If `--list` is given twice, the last one counts.
 - Text sorts without regard to case, and digits at its end sort as a number: 9, 10, B9, B10.
 - A dot on a series leaves out missing values, and has each record once. The sum of nothing is zero.
 - A dot on `lactations` joins each one's values as they are. So after `let drugs = treatments.drug`,

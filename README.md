@@ -218,10 +218,10 @@ The proofs assume that Stet's libraries do what they claim, as for sorting.
 
 Only tested:
 - Reading the records: that no row is dropped in silence, that each cow gets the dates and numbers that
-  you entered, which rows are reported and in what words, and the warnings. So is when dryoffs.csv and
-  `after_calving_days` are needed.
-- Reading a query file: that no line is lost, that it's understood as you wrote it, that a file with no
-  mistake is accepted, and each mistake's words and place.
+  you entered, which rows and headers are reported, at what line and in what words, and the warnings. So
+  is when dryoffs.csv and `after_calving_days` are needed.
+- Reading a query file: that no line is lost, that no `let` takes a list's `where`, that it's understood
+  as you wrote it, that a file with no mistake is accepted, and each mistake's words and place.
 - The answers of `and`, `or`, `not`, `else`, `is missing`, `where` and `let`, and which lactation,
   breeding or treatment a name is read from. Only their types are proved.
 - Comparing texts, or yes-or-no values.

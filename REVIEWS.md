@@ -1,4 +1,6 @@
 # Reviews
+Nothing below is still open. The three bugs are mended, question 2's heading is now warned of, and
+question 10's `let` is a mistake. The owner settled the other questions as built.
 
 ## 2027-01-06, at 3a6fd28
 Two bugs, both in reading a header. No wrong answer was found for records that were read whole.
