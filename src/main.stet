@@ -8,6 +8,7 @@ import zone
 import ./checker { Program }
 import ./cows { Cow }
 import ./days { Day }
+import ./folders { File, Files }
 import ./records
 import ./report
 import ./source { Mistake }
@@ -117,7 +118,7 @@ fn read_herd(folder: cli.File, needs_dry_offs: Bool) -> List<Cow> {
     every cow in result { cow.is_consistent() }
   }
 
-  files = records.Files {
+  files = Files {
     cows: read_records(folder, :cows),
     calvings: read_records(folder, :calvings),
     breedings: read_records(folder, :breedings),
@@ -143,11 +144,11 @@ fn read_herd(folder: cli.File, needs_dry_offs: Bool) -> List<Cow> {
 }
 
 // A link that leads nowhere counts, so that it's reported when it can't be read.
-fn has_records(folder: cli.File, file: records.File) -> Bool {
+fn has_records(folder: cli.File, file: File) -> Bool {
   io.exists("{folder.path()}/{file.file_name()}") catch e { fail unreadable(e) }
 }
 
-fn read_records(folder: cli.File, file: records.File) -> Text {
+fn read_records(folder: cli.File, file: File) -> Text {
   read_text("{folder.path()}/{file.file_name()}")
 }
 

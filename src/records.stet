@@ -4,60 +4,10 @@ import csv
 import unicode
 import ./cows { Breeding, Calving, Cow, DryOff, Finding, PregnancyCheck }
 import ./days { Day, DayCount, last_day }
+import ./folders { Columns, File, Files, Problem, after_calving_column, lost_column }
 import ./line_breaks
 import ./treatments { AfterCalving, Treatment }
 
-pub table File | columns: Str {
-  cows         | "cow,born,left"
-  calvings     | "cow,date"
-  breedings    | "cow,date,sire,checked,result"
-  treatments   | "cow,drug,first_dose,last_dose,withholding_days"
-  dryoffs      | "cow,date"
-}
-
-pub fn File.file_name(self) -> Text { "{@name}.csv" }
-
-// One more column of treatments.csv, which older folders don't have.
-const after_calving_column = "after_calving_days"
-
-// One more column of breedings.csv, which may be left out.
-const lost_column = "lost"
-
-// The text of each file. Older folders have no dryoffs.csv.
-pub data Files {
-  cows: Text,
-  calvings: Text,
-  breedings: Text,
-  treatments: Text,
-  dryoffs: Text? = none,
-}
-
-fn Files.text_of(self, file: File) -> Str? {
-  match file {
-    :cows => @cows
-    :calvings => @calvings
-    :breedings => @breedings
-    :treatments => @treatments
-    :dryoffs => try @dryoffs
-  }
-}
-
-data Columns { needed: List<Str>, optional: List<Str> = [] }
-
-fn Columns.has(self, name: Str) -> Bool { @needed.has(name) or @optional.has(name) }
-
-// A folder with dry-offs has to have the column of days after calving. Otherwise it would be
-// ignored if it were misspelt, and holds would end early.
-fn Files.own_columns(self, file: File) -> Columns {
-  needed = file.columns.split(',').list()
-  if file is :breedings { return Columns { needed, optional: [lost_column] } }
-  if file is not :treatments { return Columns { needed } }
-  if @dryoffs is none { return Columns { needed, optional: [after_calving_column] } }
-
-  Columns { needed: needed + [after_calving_column] }
-}
-
-pub data Problem { file: File, line: Int, message: Text }
 pub data Invalid { problems: List<Problem> }
 
 type BadRow { message: Text }
@@ -69,15 +19,15 @@ pub fn parse(files: Files) -> List<Cow> {
   }
 
   var herd = Herd {}
-  var problems = files.each_row(:cows, row => herd.add_cow(row))
+  var problems = each_row(files, :cows, row => herd.add_cow(row))
 
   // Otherwise every record of a cow whose row is wrong would be reported too.
   if not problems.is_empty() { fail Invalid { problems } }
 
-  problems += files.each_row(:calvings, row => herd.add_calving(row))
-  problems += files.each_row(:breedings, row => herd.add_breeding(row))
-  problems += files.each_row(:treatments, row => herd.add_treatment(row))
-  problems += files.each_row(:dryoffs, row => herd.add_dry_off(row))
+  problems += each_row(files, :calvings, row => herd.add_calving(row))
+  problems += each_row(files, :breedings, row => herd.add_breeding(row))
+  problems += each_row(files, :treatments, row => herd.add_treatment(row))
+  problems += each_row(files, :dryoffs, row => herd.add_dry_off(row))
 
   var all = herd.by_tag.values()
   for at in 0..all.size {
@@ -243,8 +193,8 @@ fn event_days(cow: Cow, file: File) -> List<Day> {
 
 type Row { line: Int, columns: [Text], cells: [Text] } where cells.size == columns.size
 
-fn Files.each_row(self, file: File, add: fn(Row) fails BadRow) -> List<Problem> {
-  text = @text_of(file) else return []
+fn each_row(files: Files, file: File, add: fn(Row) fails BadRow) -> List<Problem> {
+  text = files.text_of(file) else return []
   var problems = List<Problem>()
   joins = joining_breaks(text)
 
@@ -256,7 +206,7 @@ fn Files.each_row(self, file: File, add: fn(Row) fails BadRow) -> List<Problem> 
       return [Problem { file, line: reader.line, message: line_breaks.complaint(c) }]
     }
 
-    columns = columns_of(reader, @own_columns(file)) catch e {
+    columns = columns_of(reader, files.own_columns(file)) catch e {
       return [Problem { file, line: reader.line, message: e.message }]
     }
 
