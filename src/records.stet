@@ -1,16 +1,13 @@
-// Reads the CSV files into cows. Each row is either kept or reported, since a list that's made
-// without one treatment looks just like a right one.
+// Turns the rows of each file into cows and their records. Each row is either kept or reported.
 import csv
 import unicode
 import ./cows { Breeding, Calving, Cow, DryOff, Finding, PregnancyCheck }
 import ./days { Day, DayCount, last_day }
-import ./folders { Columns, File, Files, Problem, after_calving_column, lost_column }
-import ./line_breaks
+import ./folders { File, Files, Problem, after_calving_column, lost_column }
+import ./rows { BadRow, Row, cell, each_row, is_filled_in }
 import ./treatments { AfterCalving, Treatment }
 
 pub data Invalid { problems: List<Problem> }
-
-type BadRow { message: Text }
 
 // Returns the cows, or fails with every problem that it finds.
 pub fn parse(files: Files) -> List<Cow> {
@@ -179,7 +176,7 @@ pub fn future_warnings(herd: [Cow], today: Day) -> List<Text> {
   warnings
 }
 
-fn event_days(cow: Cow, file: File) -> List<Day> {
+pub fn event_days(cow: Cow, file: File) -> List<Day> {
   match file {
     :cows => [cow.born]
     :calvings => cow.calvings.map(calving => calving.date)
@@ -189,132 +186,6 @@ fn event_days(cow: Cow, file: File) -> List<Day> {
     :treatments => cow.treatments.map(treatment => treatment.first_dose)
     :dryoffs => cow.dry_offs.map(dry_off => dry_off.date)
   }
-}
-
-type Row { line: Int, columns: [Text], cells: [Text] } where cells.size == columns.size
-
-fn each_row(files: Files, file: File, add: fn(Row) fails BadRow) -> List<Problem> {
-  text = files.text_of(file) else return []
-  var problems = List<Problem>()
-  joins = joining_breaks(text)
-
-  // A named reader would refuse two columns with one name, even if neither is used.
-  var reader = csv.reader(text, ',')
-  {
-    _ = reader.next()
-    if joins.get(reader.line) is some(c) {
-      return [Problem { file, line: reader.line, message: line_breaks.complaint(c) }]
-    }
-
-    columns = columns_of(reader, files.own_columns(file)) catch e {
-      return [Problem { file, line: reader.line, message: e.message }]
-    }
-
-    while reader.next() {
-      if reader.row.all(cell => cell.is_blank()) { continue }  // Spreadsheets save such rows.
-
-      if joins.get(reader.line) is some(c) {
-        problems.push(Problem { file, line: reader.line, message: line_breaks.complaint(c) })
-        continue
-      }
-
-      add(row_of(reader, columns)) catch e {
-        problems.push(Problem { file, line: reader.line, message: e.message })
-      }
-    }
-  } catch e {
-    // The reader is still at the start of the row, which may be far above where it went wrong.
-    lead: Text = if e.line > reader.line {
-      "quotes make this row run on to line {e.line}, where "
-    } else {
-      ""
-    }
-
-    problems.push(Problem { file, line: reader.line, message: "{lead}{e.kind.message()}" })
-  }
-
-  problems
-}
-
-// Returns the names in the header, which has each of the file's own columns once, unless it's
-// optional and left out.
-fn columns_of(reader: csv.Reader, own: Columns) -> List<Text> {
-  refuse_runaway_quotes(reader)
-
-  // Every row has a date, and one that's appended to a header with no line break is more headings.
-  if reader.row.first_where(heading => days.has_date(heading)) is some(heading) {
-    fail BadRow {
-      message: "the heading \"{heading}\" has a date in it, "
-        + "so a row may have been joined to the header",
-    }
-  }
-
-  names = reader.row.map(name => unicode.name_key(name))
-  for column in own.needed + own.optional {
-    found = names.count(name => name == column)
-    if found > 1 { fail BadRow { message: "two columns are named `{column}`" } }
-    if found == 0 and own.needed.has(column) {
-      fail BadRow {
-        message: "there's no `{column}` column. The first row needs {own.needed.join(",")}",
-      }
-    }
-  }
-
-  names
-}
-
-fn row_of(reader: csv.Reader, columns: [Text]) -> Row {
-  refuse_runaway_quotes(reader)
-  if reader.row.size != columns.size {
-    cells = reader.row.size.with_noun("cell", "cells")
-    fail BadRow { message: "this row has {cells}, but the first row has {columns.size}" }
-  }
-
-  Row { line: reader.line, columns, cells: reader.row }
-}
-
-// Two stray quotes in one column, such as ditto marks, are valid CSV, and all that's between them
-// is one cell. The rows in it may be mistyped or short, so all that they're sure to leave there is
-// a line break and a comma.
-fn refuse_runaway_quotes(reader: csv.Reader) {
-  at = reader.row.find_where(text => text.has(',') and text.chars.any(c => line_breaks.is_break(c)))
-    else return
-
-  // Lines are numbered by their LFs, so with any other break the two quotes share a number.
-  opens = reader.line + reader.row[..at].sum(text => text.count("\n"))
-  closes = opens + reader.row[at].count("\n")
-  start: Text = if opens > reader.line { "line {opens}" } else { "this line" }
-  reach: Text = if closes > opens { "to line {closes}" } else { "into the lines below" }
-  fail BadRow {
-    message: "a double quote on {start} runs on {reach}, and may hide a row. "
-      + "If it's a note, take out its commas or its line breaks",
-  }
-}
-
-// Outside quotes, the reader refuses a CR alone, but takes a Unicode line break for part of a cell.
-// If a comma follows, that may have joined two rows, or a whole file to its header. Returns such a
-// break for each row that has one, by the line on which the row starts.
-fn joining_breaks(text: Str) -> Map<Int, Char> {
-  var by_line = Map<Int, Char>()
-  if text.is_ascii() { return by_line }  // Most files are, and that's much quicker to find out.
-
-  var line = 1, row_line = 1, is_quoted = false, last_break: Char? = none
-  for c in text.chars {
-    if c == '\n' { line += 1 }
-    if c == '"' { is_quoted = not is_quoted }
-    if is_quoted { continue }
-
-    if c == '\n' {
-      row_line = line
-      last_break = none
-    } else if line_breaks.is_unicode_break(c) {
-      last_break = c
-    } else if c == ',' and last_break is some(found) {
-      by_line[row_line] = found
-    }
-  }
-
-  by_line
 }
 
 type Herd { by_tag: Map<Text, Cow> = Map() }
@@ -457,17 +328,4 @@ fn day_count(row: Row, column: Str) -> DayCount {
 
 fn required(row: Row, column: Str) -> Text {
   cell(row, column) else fail BadRow { message: "`{column}` is blank" }
-}
-
-// An optional column that's left out is like one that's blank.
-fn is_filled_in(row: Row, column: Str) -> Bool {
-  row.columns.has(column) and cell(row, column) is not none
-}
-
-// Returns none for a blank cell.
-fn cell(row: Row, column: Str) -> Text? {
-  at = row.columns.find_where(name => name == column)
-    else panic("the header has each of the file's columns")
-  text = unicode.trim(row.cells[at])
-  if text.is_empty() { none } else { text }
 }
