@@ -1,6 +1,7 @@
 // Turns the rows of each file into cows and their records. Each row is either kept or reported.
 import csv
 import unicode
+import ./consistency
 import ./cows { Breeding, Calving, Cow, DryOff, Finding, PregnancyCheck }
 import ./days { Day, DayCount, last_day }
 import ./folders { File, Files, Problem, after_calving_column, lost_column }
@@ -27,107 +28,12 @@ pub fn parse(files: Files) -> List<Cow> {
   problems += each_row(files, :dryoffs, row => herd.add_dry_off(row))
 
   var all = herd.by_tag.values()
-  for at in 0..all.size {
-    invariant if problems.is_empty() {
-      every done in 0..at { all[done].has_treatments_matched() }
-    }
-
-    problems += match_treatments(edit all[at])
-  }
-
-  problems += all.flat_map(cow => close_calvings(cow))
-
-  // Otherwise a dry-off could be blamed for a calving that's mistyped.
-  if not problems.any(problem => problem.file is :calvings) {
-    problems += all.flat_map(cow => misplaced_dry_offs(cow))
-  }
-
+  problems += consistency.reconcile(edit all, problems)
   if not problems.is_empty() {
     fail Invalid { problems: problems.sorted_by(problem => (Int(problem.file), problem.line)) }
   }
 
   all
-}
-
-const min_calving_gap = 31
-
-// Returns a problem for each of her calvings that comes too soon after another, as when twins are
-// born either side of midnight. It would make a lactation that she never had.
-fn close_calvings(cow: Cow) -> List<Problem> {
-  claim result.is_empty() == cow.has_calvings_apart()
-
-  dates = calving_dates(cow)
-  cow.calvings.filter_map(calving => {
-    earlier = try latest_before(dates, calving.date)
-    gap = calving.date - earlier
-    if gap >= min_calving_gap { return none }
-
-    Problem {
-      file: :calvings,
-      line: calving.line,
-      message: "cow {cow.tag} also calved on {days.format(earlier)}, "
-        + "only {gap.with_noun("day", "days")} earlier. "
-        + "Calvings have to be {min_calving_gap} days or more apart, and twins go under one date",
-    }
-  })
-}
-
-fn calving_dates(cow: Cow) -> List<Day> { cow.calvings.map(calving => calving.date).sorted() }
-
-fn latest_before(dates: [Day], limit: Day) -> Day? {
-  proved require dates.is_sorted()
-
-  dates.get(dates.partition_point(day => day < limit) - 1)
-}
-
-// Returns a problem for each of her dry-offs that's in lactation 0, or isn't its lactation's first.
-fn misplaced_dry_offs(cow: Cow) -> List<Problem> {
-  claim result.is_empty() == cow.has_dry_offs_apart()
-
-  dates = calving_dates(cow)
-  in_order = cow.dry_offs.sorted_by(dry_off => (dry_off.date, dry_off.line))
-  cow.dry_offs.filter_map(dry_off => {
-    first = first_in_lactation(dry_off, dates, in_order)
-    prove (first == dry_off) == cow.starts_a_dry_period(dry_off)
-    if first == dry_off { return none }
-
-    message = if first is some(earlier) {
-      "cow {cow.tag} was already dried off in this lactation, on {days.format(earlier.date)}"
-    } else {
-      "cow {cow.tag} has no earlier calving, so she can't be dried off"
-    }
-
-    Problem { file: :dryoffs, line: dry_off.line, message }
-  })
-}
-
-// Returns the first dry-off of the lactation that this one is in, or none if that's lactation 0.
-fn first_in_lactation(dry_off: DryOff, calvings: [Day], in_order: [DryOff]) -> DryOff? {
-  proved require calvings.is_sorted()
-
-  calved = try latest_before(calvings, dry_off.date)
-  in_order[in_order.partition_point(each => each.date <= calved)]
-}
-
-// Gives each treatment with days after calving the calving that it waits for. Returns a problem for
-// each one whose days would then end too late.
-fn match_treatments(edit cow: Cow) -> List<Problem> {
-  claim if result.is_empty() { cow.has_treatments_matched() }
-
-  var problems = List<Problem>()
-  dates = calving_dates(cow)
-  for edit treatment in cow.treatments {
-    period = treatment.after_calving else continue
-    calving = dates.get(dates.partition_point(day => day < treatment.first_dose))
-    if period.days >= last_day - (calving else treatment.first_dose) {
-      message = "the days after calving run past the year 9999"
-      problems.push(Problem { file: :treatments, line: treatment.line, message })
-    } else {
-      treatment.after_calving = AfterCalving { days: period.days, calving }
-    }
-  }
-
-  problems
 }
 
 // Returns a warning for each file that lacks an optional column and has headings that are ignored,
@@ -275,7 +181,7 @@ fn Herd.add_treatment(edit self, row: Row) {
   })
 }
 
-// Its calving is filled in by `match_treatments`.
+// Its calving is filled in by `consistency.reconcile`.
 fn after_calving_of(row: Row) -> AfterCalving? {
   if not is_filled_in(row, after_calving_column) { return none }
 
