@@ -13,6 +13,7 @@ import ./records
 import ./report
 import ./source { Mistake }
 import ./syntax { Query }
+import ./warnings
 
 // Makes lists of the cows that need attention, from queries over a herd's records.
 type Command =
@@ -83,12 +84,12 @@ fn run(text: Str, folder: cli.File, options: RunOptions) -> Text {
   queries = chosen_queries(program, options.list)
   today = if options.on is some(date) { date.day_number() } else { local_today() }
   herd = read_herd(folder, program.needs_dry_offs)
-  warn(records.future_warnings(herd, today))
+  warn(warnings.future_warnings(herd, today))
   report.lists(program, queries, herd, today)
 }
 
-fn warn(warnings: [Text]) {
-  for warning in warnings {
+fn warn(all: [Text]) {
+  for warning in all {
     io.print_error("herd: warning: {printf.replace_control_chars(warning)}")
   }
 }
@@ -139,7 +140,7 @@ fn read_herd(folder: cli.File, needs_dry_offs: Bool) -> List<Cow> {
     fail Stop { cause: :wrong_input, message: lines.join("\n") }
   }
 
-  warn(records.heading_warnings(files))
+  warn(warnings.heading_warnings(files))
   herd
 }
 

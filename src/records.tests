@@ -1,4 +1,5 @@
 import ./farms { problems_in, with_dry_offs, with_losses, with_rows, with_tubes }
+import ./folders { File }
 import ./samples { calved_on, day }
 
 test "each file's rows go to their cow" {
@@ -165,13 +166,9 @@ test "days after calving are never guessed" {
     == "treatments:1: two columns are named `after_calving_days`"
 }
 
-test "a dry-off goes to its cow, and is warned of until its day comes" {
+test "a dry-off goes to its cow" {
   herd = parse(with_dry_offs("7,2026-04-01"))
   expect herd[0].dry_offs == [DryOff { line: 2, date: day("2026-04-01") }]
-  expect future_warnings(herd, day("2026-04-01")).is_empty()
-  expect future_warnings(herd, day("2026-03-31")) == [
-    "dryoffs.csv has 1 event after 2026-03-31, which the lists leave out. The latest is cow 7's, on 2026-04-01",
-  ]
 }
 
 test "a dry-off's row is checked like any other" {
@@ -185,35 +182,4 @@ test "a dry-off's row is checked like any other" {
     """
   expect problems_in(Files { ..with_tubes(""), dryoffs: "" })
     == "dryoffs:1: there's no `cow` column. The first row needs cow,date"
-}
-
-test "each kind of event is warned of until its day comes" {
-  herd = parse(
-    with_rows(
-      calvings: "7,2025-01-01",
-      breedings: "7,2025-03-01,,2025-04-10,open",
-      treatments: "7,pen,2025-02-01,2025-12-01,4",
-    )
-  )
-  counts = ["2023-02-28", "2023-03-01", "2025-01-01", "2025-02-01", "2025-04-09", "2025-04-10"].map(
-    today => future_warnings(herd, day(today)).size
-  )
-  expect counts == [4, 3, 2, 1, 1, 0]
-}
-
-test "a warning counts every cow's events, and names the latest" {
-  herd = parse(
-    with_rows(
-      cows: "7,2023-03-01,\n8,2023-03-01,",
-      calvings: "7,2026-01-01\n8,2062-01-01\n8,2026-01-02",
-    )
-  )
-  expect future_warnings(herd, day("2025-12-31")) == [
-    "calvings.csv has 3 events after 2025-12-31, which the lists leave out. The latest is cow 8's, on 2062-01-01",
-  ]
-}
-
-test "a cow that has left is warned of too" {
-  herd = parse(with_rows(breedings: "7,2027-05-01,,2072-06-01,open"))
-  expect future_warnings(herd, day("2027-07-01")).size == 1
 }

@@ -1,6 +1,6 @@
 import ./cows { Cow }
 import ./farms { problems_in, with_dry_offs, with_rows }
-import ./records { event_days, parse }
+import ./records { parse }
 import ./samples { Ending, calved_on, day }
 
 test "a file may be as a spreadsheet saves it" {
@@ -224,6 +224,16 @@ fn with_file(file: File, text: Str) -> Files {
   }
 }
 
+fn rows_kept(herd: [Cow], file: File) -> Int {
+  match file {
+    :cows => herd.size
+    :calvings => herd.sum(cow => cow.calvings.size)
+    :breedings => herd.sum(cow => cow.breedings.size)
+    :treatments => herd.sum(cow => cow.treatments.size)
+    :dryoffs => herd.sum(cow => cow.dry_offs.size)
+  }
+}
+
 type Layout = notes_first | notes_last | short_rows
 
 test "however the lines of any file end, each row is kept or the file is refused" {
@@ -263,7 +273,7 @@ fn expect_both_rows_or_refusal(file: File, layout: Layout, notes: [Note], ending
     return
   }
 
-  expect herd.sum(cow => event_days(cow, file).size) == 2
+  expect rows_kept(herd, file) == 2
 }
 
 test "whatever is between any header and its only row, the row is kept or the file is refused" {
@@ -280,7 +290,7 @@ test "whatever is between any header and its only row, the row is kept or the fi
           continue
         }
 
-        expect herd.sum(cow => event_days(cow, file).size) == 1
+        expect rows_kept(herd, file) == 1
       }
     }
   }
