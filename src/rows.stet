@@ -14,61 +14,66 @@ pub type Row { pub readonly line: Int, columns: [Text], cells: [Text] }
 
 pub fn each_row(files: Files, file: File, add: fn(Row) fails BadRow) -> List<Problem> {
   text = files.text_of(file) else return []
-  var problems = List<Problem>()
-  joins = joining_breaks(text)
+  var splitter = Splitter.new(file, text), problems = List<Problem>()
 
-  // A named reader would refuse two columns with one name, even if neither is used.
-  var reader = csv.reader(text, ',')
+  // A wrong header or a misplaced quote ends the file. Any other wrong row is only skipped.
   {
-    _ = reader.next()
-    if joins.get(reader.line) is some(c) {
-      return [Problem { file, line: reader.line, message: line_breaks.complaint(c) }]
-    }
+    _ = splitter.next()
+    columns = splitter.header(files.own_columns(file))
+    while splitter.next() {
+      if splitter.is_blank() { continue }  // Spreadsheets save such rows.
 
-    columns = columns_of(reader, files.own_columns(file)) catch e {
-      return [Problem { file, line: reader.line, message: e.message }]
-    }
-
-    while reader.next() {
-      if reader.row.all(cell => cell.is_blank()) { continue }  // Spreadsheets save such rows.
-
-      if joins.get(reader.line) is some(c) {
-        problems.push(Problem { file, line: reader.line, message: line_breaks.complaint(c) })
-        continue
-      }
-
-      add(row_of(reader, columns)) catch e {
-        problems.push(Problem { file, line: reader.line, message: e.message })
-      }
+      add(splitter.row(columns)) catch e { problems.push(splitter.problem(e)) }
     }
   } catch e {
-    // The reader is still at the start of the row, which may be far above where it went wrong.
-    lead: Text = if e.line > reader.line {
-      "quotes make this row run on to line {e.line}, where "
-    } else {
-      ""
-    }
-
-    problems.push(Problem { file, line: reader.line, message: "{lead}{e.kind.message()}" })
+    problems.push(splitter.problem(e))
   }
 
   problems
 }
 
+// Goes through one file's rows, of which the header is the first.
+type Splitter { file: File, reader: csv.Reader, joins: Map<Int, Char> }
+
+fn Splitter.new(file: File, text: Str) -> Splitter {
+  // A named reader would refuse two columns with one name, even if neither is used.
+  Splitter { file, reader: csv.reader(text, ','), joins: joining_breaks(text) }
+}
+
+// Moves to the next row, or returns false if there's none.
+fn Splitter.next(edit self) -> Bool {
+  @reader.next() catch e {
+    // The reader is still at the start of the row, which may be far above where it went wrong.
+    lead: Text = if e.line > @reader.line {
+      "quotes make this row run on to line {e.line}, where "
+    } else {
+      ""
+    }
+
+    fail BadRow { message: "{lead}{e.kind.message()}" }
+  }
+}
+
+fn Splitter.is_blank(self) -> Bool { @reader.row.all(cell => cell.is_blank()) }
+
+fn Splitter.problem(self, wrong: BadRow) -> Problem {
+  Problem { file: @file, line: @reader.line, message: wrong.message }
+}
+
 // Returns the names in the header, which has each of the file's own columns once, unless it's
 // optional and left out.
-fn columns_of(reader: csv.Reader, own: Columns) -> List<Text> {
-  refuse_runaway_quotes(reader)
+fn Splitter.header(self, own: Columns) -> List<Text> {
+  @refuse_hidden_rows()
 
   // Every row has a date, and one that's appended to a header with no line break is more headings.
-  if reader.row.first_where(heading => days.has_date(heading)) is some(heading) {
+  if @reader.row.first_where(heading => days.has_date(heading)) is some(heading) {
     fail BadRow {
       message: "the heading \"{heading}\" has a date in it, "
         + "so a row may have been joined to the header",
     }
   }
 
-  names = reader.row.map(name => unicode.name_key(name))
+  names = @reader.row.map(name => unicode.name_key(name))
   for column in own.needed + own.optional {
     found = names.count(name => name == column)
     if found > 1 { fail BadRow { message: "two columns are named `{column}`" } }
@@ -82,14 +87,21 @@ fn columns_of(reader: csv.Reader, own: Columns) -> List<Text> {
   names
 }
 
-fn row_of(reader: csv.Reader, columns: [Text]) -> Row {
-  refuse_runaway_quotes(reader)
-  if reader.row.size != columns.size {
-    cells = reader.row.size.with_noun("cell", "cells")
+fn Splitter.row(self, columns: [Text]) -> Row {
+  @refuse_hidden_rows()
+  if @reader.row.size != columns.size {
+    cells = @reader.row.size.with_noun("cell", "cells")
     fail BadRow { message: "this row has {cells}, but the first row has {columns.size}" }
   }
 
-  Row { line: reader.line, columns, cells: reader.row }
+  Row { line: @reader.line, columns, cells: @reader.row }
+}
+
+// A row that's valid CSV may still have swallowed the rows below it, and so may a header.
+fn Splitter.refuse_hidden_rows(self) {
+  if @joins.get(@reader.line) is some(c) { fail BadRow { message: line_breaks.complaint(c) } }
+
+  refuse_runaway_quotes(@reader)
 }
 
 // Two stray quotes in one column, such as ditto marks, are valid CSV, and all that's between them
