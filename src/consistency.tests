@@ -1,6 +1,5 @@
-import ./farms { problems_in, with_dry_offs, with_rows, with_tubes }
+import ./farms { cows_in, problems_in, with_dry_offs, with_rows, with_tubes }
 import ./folders { Files }
-import ./records { parse }
 import ./samples { day }
 
 test "calvings that are too close are reported in order, among the other wrong rows" {
@@ -102,7 +101,7 @@ test "a treatment waits for her first calving on or after its first dose" {
     ("2025-01-02", "2026-01-01"),
     ("2026-01-02", "none"),
   )
-  herd = parse(with_tubes("7,tube,{first_dose},2026-06-01,49,0", "7,2026-01-01\n7,2025-01-01"))
+  herd = cows_in(with_tubes("7,tube,{first_dose},2026-06-01,49,0", "7,2026-01-01\n7,2025-01-01"))
   expect herd[0].treatments[0].after_calving
     == AfterCalving { days: 0, calving: days.parse(calving) }
 }

@@ -1,4 +1,5 @@
 // Sets up a farm's files for tests.
+import ./cows { Cow }
 import ./folders { File, Files }
 import ./records
 
@@ -28,6 +29,8 @@ pub fn with_tubes(rows: Str, calvings: Str = "") -> Files {
 pub fn with_dry_offs(rows: Str, calvings: Str = "7,2024-06-01\n7,2025-06-01") -> Files {
   Files { ..with_tubes("", calvings), dryoffs: "cow,date\n{rows}" }
 }
+
+pub fn cows_in(files: Files) -> List<Cow> { records.parse(files).cows }
 
 pub fn problems_in(files: Files) -> Text {
   _ = records.parse(files) catch e {

@@ -6,10 +6,9 @@ import system
 import time
 import zone
 import ./checker { Program }
-import ./cows { Cow }
 import ./days { Day }
 import ./folders { File, Files }
-import ./records
+import ./records { Records }
 import ./report
 import ./source { Mistake }
 import ./syntax { Query }
@@ -84,14 +83,11 @@ fn run(text: Str, folder: cli.File, options: RunOptions) -> Text {
   queries = chosen_queries(program, options.list)
   today = if options.on is some(date) { date.day_number() } else { local_today() }
   herd = read_herd(folder, program.needs_dry_offs)
-  warn(warnings.future_warnings(herd, today))
-  report.lists(program, queries, herd, today)
-}
-
-fn warn(all: [Text]) {
-  for warning in all {
+  for warning in warnings.about(herd, today) {
     io.print_error("herd: warning: {printf.replace_control_chars(warning)}")
   }
+
+  report.lists(program, queries, herd.cows, today)
 }
 
 fn chosen_queries(program: Program, title: Text?) -> List<Query> {
@@ -114,9 +110,9 @@ fn local_today() -> Day {
   here.to_local(Clock.now()).date.day_number()
 }
 
-fn read_herd(folder: cli.File, needs_dry_offs: Bool) -> List<Cow> {
+fn read_herd(folder: cli.File, needs_dry_offs: Bool) -> Records {
   claim if succeeds {
-    every cow in result { cow.is_consistent() }
+    every cow in result.cows { cow.is_consistent() }
   }
 
   files = Files {
@@ -131,7 +127,7 @@ fn read_herd(folder: cli.File, needs_dry_offs: Bool) -> List<Cow> {
     },
   }
 
-  herd = records.parse(files) catch invalid {
+  records.parse(files) catch invalid {
     lines = invalid.problems.map(problem => {
       place = "{folder.text().trim_suffix("/")}/{problem.file.file_name()}:{problem.line}"
       printf.replace_control_chars("{place}: {problem.message}")
@@ -139,9 +135,6 @@ fn read_herd(folder: cli.File, needs_dry_offs: Bool) -> List<Cow> {
 
     fail Stop { cause: :wrong_input, message: lines.join("\n") }
   }
-
-  warn(warnings.heading_warnings(files))
-  herd
 }
 
 // A link that leads nowhere counts, so that it's reported when it can't be read.

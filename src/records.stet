@@ -4,35 +4,36 @@ import ./consistency
 import ./cows { Breeding, Calving, Cow, DryOff, Finding, PregnancyCheck }
 import ./days { Day, DayCount, last_day }
 import ./folders { Files, Problem, after_calving_column, lost_column }
-import ./rows { BadRow, Row, cell, each_row, is_filled_in }
+import ./rows { BadRow, Header, Row, cell, is_filled_in }
 import ./treatments { AfterCalving, Treatment }
 
+pub data Records { cows: List<Cow>, headers: List<Header> }
 pub data Invalid { problems: List<Problem> }
 
-// Returns the cows, or fails with every problem that it finds.
-pub fn parse(files: Files) -> List<Cow> {
+// Returns what the files say, or fails with every problem that it finds.
+pub fn parse(files: Files) -> Records {
   claim if succeeds {
-    every cow in result { cow.is_consistent() }
+    every cow in result.cows { cow.is_consistent() }
   }
 
-  var herd = Herd {}
-  var problems = each_row(files, :cows, row => herd.add_cow(row))
+  var herd = Herd {}, reader = rows.Reader.new(files)
+  reader.each_row(:cows, row => herd.add_cow(row))
 
   // Otherwise every record of a cow whose row is wrong would be reported too.
-  if not problems.is_empty() { fail Invalid { problems } }
+  if not reader.problems.is_empty() { fail Invalid { problems: reader.problems } }
 
-  problems += each_row(files, :calvings, row => herd.add_calving(row))
-  problems += each_row(files, :breedings, row => herd.add_breeding(row))
-  problems += each_row(files, :treatments, row => herd.add_treatment(row))
-  problems += each_row(files, :dryoffs, row => herd.add_dry_off(row))
+  reader.each_row(:calvings, row => herd.add_calving(row))
+  reader.each_row(:breedings, row => herd.add_breeding(row))
+  reader.each_row(:treatments, row => herd.add_treatment(row))
+  reader.each_row(:dryoffs, row => herd.add_dry_off(row))
 
   var all = herd.by_tag.values()
-  problems += consistency.reconcile(edit all, problems)
+  problems = reader.problems + consistency.reconcile(edit all, reader.problems)
   if not problems.is_empty() {
     fail Invalid { problems: problems.sorted_by(problem => (Int(problem.file), problem.line)) }
   }
 
-  all
+  Records { cows: all, headers: reader.headers }
 }
 
 type Herd { by_tag: Map<Text, Cow> = Map() }

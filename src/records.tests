@@ -1,4 +1,4 @@
-import ./farms { problems_in, with_dry_offs, with_losses, with_rows, with_tubes }
+import ./farms { cows_in, problems_in, with_dry_offs, with_losses, with_rows, with_tubes }
 import ./folders { File }
 import ./samples { calved_on, day }
 
@@ -9,7 +9,7 @@ test "each file's rows go to their cow" {
     breedings: "b2,2025-05-01,,,\n7,2025-06-01,Atlas,2025-07-05,Open",
     treatments: "7,\"Pen, G\",2025-04-02,2025-04-04,5",
   )
-  [first, second] = parse(files) else panic("there are two cows")
+  [first, second] = cows_in(files) else panic("there are two cows")
   expect first.calvings == calved_on([day("2025-04-01")])
   expect first.breedings == [
     Breeding {
@@ -94,20 +94,20 @@ test "a pregnancy check without its result isn't dropped" {
 
 test "a blank for a loss is like no column at all" {
   row = "7,2025-01-02,," + each(",", "2025-02-10,open", "2025-02-10,pregnant")
-  expect parse(with_losses("{row},{each("", " ")}")) == parse(with_rows(breedings: row))
+  expect cows_in(with_losses("{row},{each("", " ")}")) == cows_in(with_rows(breedings: row))
 }
 
 test "a loss, from the day of the check to the day she left, changes only that check" {
   lost = each("2025-02-10", "2025-05-01", "2027-06-01")
   row = "7,2025-01-02,,2025-02-10,Pregnant"
-  var expected = parse(with_losses("{row},\n{row},\n{row},"))
+  var expected = cows_in(with_losses("{row},\n{row},\n{row},"))
   expected[0].breedings[1].pregnancy_check = PregnancyCheck {
     date: day("2025-02-10"),
     finding: :pregnant,
     lost: day(lost),
   }
 
-  expect parse(with_losses("{row},\n{row},{lost}\n{row},")) == expected
+  expect cows_in(with_losses("{row},\n{row},{lost}\n{row},")) == expected
 }
 
 test "every wrong loss is reported" {
@@ -130,7 +130,7 @@ test "every wrong loss is reported" {
 }
 
 test "two identical treatments are told apart by their lines" {
-  herd = parse(with_rows(treatments: "7,pen,2025-01-01,2025-01-01,4\n".repeat(2)))
+  herd = cows_in(with_rows(treatments: "7,pen,2025-01-01,2025-01-01,4\n".repeat(2)))
   expect herd[0].treatments.map(treatment => treatment.line) == [2, 3]
 }
 
@@ -153,7 +153,7 @@ test "a treatment's withholding is never guessed" {
 
 test "a blank for days after calving is like no column at all" {
   row = "7,pen,2025-01-01,2025-01-01,4"
-  expect parse(with_tubes("{row},{each("", " ")}")) == parse(with_rows(treatments: row))
+  expect cows_in(with_tubes("{row},{each("", " ")}")) == cows_in(with_rows(treatments: row))
 }
 
 test "days after calving are never guessed" {
@@ -167,7 +167,7 @@ test "days after calving are never guessed" {
 }
 
 test "a dry-off goes to its cow" {
-  herd = parse(with_dry_offs("7,2026-04-01"))
+  herd = cows_in(with_dry_offs("7,2026-04-01"))
   expect herd[0].dry_offs == [DryOff { line: 2, date: day("2026-04-01") }]
 }
 

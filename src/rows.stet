@@ -9,27 +9,44 @@ import ./line_breaks
 // What's wrong with a row or a header.
 pub data BadRow { message: Text }
 
-pub type Row { pub readonly line: Int, columns: [Text], cells: [Text] }
-  where cells.size == columns.size
+// A file's first row, once it has been accepted.
+pub type Header {
+  pub readonly file: File,
+  names: List<Text>,                 // Each heading, in the form that's matched with a column.
+  pub readonly absent: List<Text>,   // The optional columns that it leaves out.
+  pub readonly ignored: List<Text>,  // Its other headings as they're written, except blank ones.
+}
 
-pub fn each_row(files: Files, file: File, add: fn(Row) fails BadRow) -> List<Problem> {
-  text = files.text_of(file) else return []
-  var splitter = Splitter.new(file, text), problems = List<Problem>()
+pub type Row { pub readonly line: Int, header: read Header, cells: [Text] }
+  where cells.size == header.names.size
 
-  // A wrong header or a misplaced quote ends the file. Any other wrong row is only skipped.
+// Reads a folder's files one at a time, and keeps what it finds in those so far.
+pub type Reader {
+  files: read Files,
+  pub readonly headers: List<Header> = [],
+  pub readonly problems: List<Problem> = [],
+}
+
+pub fn Reader.new(files: Files) -> Reader { Reader { files } }
+
+pub fn Reader.each_row(edit self, file: File, add: fn(Row) fails BadRow) {
+  text = @files.text_of(file) else return
+  var splitter = Splitter.new(file, text)
+
+  // A wrong header or a misplaced quote ends the file. After any other wrong row, it goes on.
   {
     _ = splitter.next()
-    columns = splitter.header(files.own_columns(file))
+    header = splitter.header(@files.own_columns(file))
     while splitter.next() {
       if splitter.is_blank() { continue }  // Spreadsheets save such rows.
 
-      add(splitter.row(columns)) catch e { problems.push(splitter.problem(e)) }
+      add(splitter.row(header)) catch e { @problems.push(splitter.problem(e)) }
     }
-  } catch e {
-    problems.push(splitter.problem(e))
-  }
 
-  problems
+    @headers.push(header)
+  } catch e {
+    @problems.push(splitter.problem(e))
+  }
 }
 
 // Goes through one file's rows, of which the header is the first.
@@ -60,9 +77,8 @@ fn Splitter.problem(self, wrong: BadRow) -> Problem {
   Problem { file: @file, line: @reader.line, message: wrong.message }
 }
 
-// Returns the names in the header, which has each of the file's own columns once, unless it's
-// optional and left out.
-fn Splitter.header(self, own: Columns) -> List<Text> {
+// A header has each of the file's own columns once, unless it's optional and left out.
+fn Splitter.header(self, own: Columns) -> Header {
   @refuse_hidden_rows()
 
   // Every row has a date, and one that's appended to a header with no line break is more headings.
@@ -84,17 +100,26 @@ fn Splitter.header(self, own: Columns) -> List<Text> {
     }
   }
 
-  names
+  absent = own.optional.filter(column => not names.has(column))
+  ignored = @reader.row
+    .map(heading => unicode.trim(heading))
+    .filter(heading => not heading.is_empty() and not own.has(unicode.name_key(heading)))
+  Header {
+    file: @file,
+    names,
+    absent: absent.map(column => copy column),
+    ignored: ignored.map(heading => copy heading),
+  }
 }
 
-fn Splitter.row(self, columns: [Text]) -> Row {
+fn Splitter.row(self, header: Header) -> Row {
   @refuse_hidden_rows()
-  if @reader.row.size != columns.size {
+  if @reader.row.size != header.names.size {
     cells = @reader.row.size.with_noun("cell", "cells")
-    fail BadRow { message: "this row has {cells}, but the first row has {columns.size}" }
+    fail BadRow { message: "this row has {cells}, but the first row has {header.names.size}" }
   }
 
-  Row { line: @reader.line, columns, cells: @reader.row }
+  Row { line: @reader.line, header, cells: @reader.row }
 }
 
 // A row that's valid CSV may still have swallowed the rows below it, and so may a header.
@@ -150,12 +175,12 @@ fn joining_breaks(text: Str) -> Map<Int, Char> {
 
 // An optional column that's left out is like one that's blank.
 pub fn is_filled_in(row: Row, column: Str) -> Bool {
-  row.columns.has(column) and cell(row, column) is not none
+  row.header.names.has(column) and cell(row, column) is not none
 }
 
 // Returns none for a blank cell.
 pub fn cell(row: Row, column: Str) -> Text? {
-  at = row.columns.find_where(name => name == column)
+  at = row.header.names.find_where(name => name == column)
     else panic("the header has each of the file's columns")
   text = unicode.trim(row.cells[at])
   if text.is_empty() { none } else { text }

@@ -1,16 +1,15 @@
 import ./cows { Cow }
-import ./farms { problems_in, with_dry_offs, with_rows }
-import ./records { parse }
+import ./farms { cows_in, problems_in, with_dry_offs, with_rows }
 import ./samples { Ending, calved_on, day }
 
 test "a file may be as a spreadsheet saves it" {
   cows = "\u{feff}Born, Cow ,Pen,Left,,\r\n2023-03-01, 7 ,north,,,\r\n,,,,,\r\n"
-  expect parse(Files { ..with_rows(), cows }) == [Cow { tag: "7", born: day("2023-03-01") }]
+  expect cows_in(Files { ..with_rows(), cows }) == [Cow { tag: "7", born: day("2023-03-01") }]
 }
 
 test "other columns are ignored, even if two have the same name" {
   calvings = "cow,initials,date,{each("initials", "Initials")}\n7,JB,2025-01-01,MK"
-  expect parse(Files { ..with_rows(), calvings })[0].calvings == calved_on([day("2025-01-01")])
+  expect cows_in(Files { ..with_rows(), calvings })[0].calvings == calved_on([day("2025-01-01")])
 }
 
 table Heading | cell: Str {
@@ -36,7 +35,7 @@ test "a column that's added changes nothing, unless it's one of the file's own" 
   if added.any(column => column.0 is :own | :own_again) {
     expect problems_in(files).starts_with("calvings:1: two columns")
   } else {
-    expect parse(files) == parse(with_rows(calvings: "7,2025-01-01"))
+    expect cows_in(files) == cows_in(with_rows(calvings: "7,2025-01-01"))
   }
 }
 
@@ -127,13 +126,13 @@ test "rows that a Unicode line break joins are reported with their line, and so 
 test "a line break that can't hide a row may be in a note" {
   cells = each("\"a\rb\",Jo", "\"a\u{2028}b\",Jo", "\"a\"\"\u{85}b\",Jo", "\"a, b\",Jo\u{2029}Al")
   calvings = "cow,date,notes,vet\n7,2025-01-01,{cells}\n7,2026-01-01,,\n"
-  expect parse(Files { ..with_rows(), calvings })[0].calvings.size == 2
+  expect cows_in(Files { ..with_rows(), calvings })[0].calvings.size == 2
 }
 
 test "a vertical tab or a form feed is part of its cell, even before a comma" {
   c = each("\u{b}", "\u{c}")
   calvings = "cow,notes,date\n7,a{c}b,2025-01-01\n7,\"a{c}b, c\",2026-01-01\n"
-  expect parse(Files { ..with_rows(), calvings })[0].calvings
+  expect cows_in(Files { ..with_rows(), calvings })[0].calvings
     == calved_on([day("2025-01-01"), day("2026-01-01")])
 }
 
@@ -141,7 +140,7 @@ test "a note may have several lines, or commas and dates" {
   note =
     each("hard pull\nvet came on 2025-01-02", "seen\n2025-01-02", "seen, 2025-01-02, 2025-01-03")
   calvings = "cow,date,notes\n7,2025-01-01,\"{note}\"\n7,2026-01-01,\n"
-  expect parse(Files { ..with_rows(), calvings })[0].calvings.map(calving => calving.date)
+  expect cows_in(Files { ..with_rows(), calvings })[0].calvings.map(calving => calving.date)
     == [day("2025-01-01"), day("2026-01-01")]
 }
 
@@ -189,7 +188,7 @@ fn expect_kept_or_refused(rows: [Typed], column: Place) {
   var header: List<Str> = ["cow", "date", "vet"]
   header.insert(column, "notes")
   calvings = "{header.join(",")}\n{rows.map(row => row.line(column)).join("\n")}"
-  herd = parse(Files { ..with_rows(), calvings }) catch _ {
+  herd = cows_in(Files { ..with_rows(), calvings }) catch _ {
     expect rows.any(row => row.slip != :correct or row.note is :ditto | :unclosed | :inches)
     return
   }
@@ -266,7 +265,7 @@ fn expect_both_rows_or_refusal(file: File, layout: Layout, notes: [Note], ending
     text.add(endings[at].text)
   }
 
-  herd = parse(with_file(file, text)) catch _ {
+  herd = cows_in(with_file(file, text)) catch _ {
     expect layout is :short_rows
       or notes.has(:ditto)
       or endings.any(ending => ending is not :lf | :cr_lf)
@@ -285,7 +284,7 @@ test "whatever is between any header and its only row, the row is kept or the fi
     for first in 0..cells.size {
       for quote in ["", "\""] {
         text = as_line(headings, first, quote) + between + as_line(cells, first, quote)
-        herd = parse(with_file(file, text)) catch _ {
+        herd = cows_in(with_file(file, text)) catch _ {
           expect between != "\n"
           continue
         }

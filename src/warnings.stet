@@ -1,39 +1,28 @@
 // Warns of records that are valid, but may not say what was meant.
-import csv
-import unicode
 import ./cows { Cow }
 import ./days { Day }
-import ./folders { File, Files }
+import ./folders { File }
+import ./records { Records }
+import ./rows { Header }
 
-// Returns a warning for each file that lacks an optional column and has headings that are ignored,
-// since one of those may be that column, misspelt. It's for files that `parse` has accepted.
-pub fn heading_warnings(files: Files) -> List<Text> {
-  var warnings = List<Text>()
-  for file in File.all {
-    var reader = csv.reader(files.text_of(file) else continue, ',')
-    _ = reader.next() catch _ { panic("an accepted file has a header") }
+pub fn about(accepted: Records, today: Day) -> List<Text> {
+  accepted.headers.filter_map(header => heading_warning(header))
+    + future_warnings(accepted.cows, today)
+}
 
-    own = files.own_columns(file)
-    names = reader.row.map(heading => unicode.name_key(heading))
-    absent = own.optional.first_where(column => not names.has(column)) else continue
-    ignored = reader.row
-      .map(heading => unicode.trim(heading))
-      .filter(heading => not heading.is_empty() and not own.has(unicode.name_key(heading)))
-    if ignored.is_empty() { continue }
+// If a file lacks an optional column, a heading that's ignored may be that column, misspelt.
+fn heading_warning(header: Header) -> Text? {
+  absent = try header.absent.first()
+  if header.ignored.is_empty() { return none }
 
-    warnings.push(
-      "{file.file_name()} has no `{absent}` column, and these headings are ignored: "
-        + ignored.map(heading => "\"{heading}\"").join(", ")
-        + ". Mend one that's misspelt, or add the column, even empty"
-    )
-  }
-
-  warnings
+  "{header.file.file_name()} has no `{absent}` column, and these headings are ignored: "
+    + header.ignored.map(heading => "\"{heading}\"").join(", ")
+    + ". Mend one that's misspelt, or add the column, even empty"
 }
 
 // Returns a warning for each file with events that are yet to come, which no list counts. That's
 // normal when looking back, but a mistyped year would otherwise hide a treatment without a word.
-pub fn future_warnings(herd: [Cow], today: Day) -> List<Text> {
+fn future_warnings(herd: [Cow], today: Day) -> List<Text> {
   var warnings = List<Text>()
   for file in File.all {
     future = herd.flat_map(cow => {

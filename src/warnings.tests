@@ -1,9 +1,8 @@
-import ./farms { with_dry_offs, with_rows }
-import ./records { parse }
+import ./farms { cows_in, with_dry_offs, with_rows }
 import ./samples { day }
 
 test "each kind of event is warned of until its day comes" {
-  herd = parse(
+  herd = cows_in(
     with_rows(
       calvings: "7,2025-01-01",
       breedings: "7,2025-03-01,,2025-04-10,open",
@@ -17,7 +16,7 @@ test "each kind of event is warned of until its day comes" {
 }
 
 test "a warning counts every cow's events, and names the latest" {
-  herd = parse(
+  herd = cows_in(
     with_rows(
       cows: "7,2023-03-01,\n8,2023-03-01,",
       calvings: "7,2026-01-01\n8,2062-01-01\n8,2026-01-02",
@@ -29,12 +28,12 @@ test "a warning counts every cow's events, and names the latest" {
 }
 
 test "a cow that has left is warned of too" {
-  herd = parse(with_rows(breedings: "7,2027-05-01,,2072-06-01,open"))
+  herd = cows_in(with_rows(breedings: "7,2027-05-01,,2072-06-01,open"))
   expect future_warnings(herd, day("2027-07-01")).size == 1
 }
 
 test "a dry-off is warned of until its day comes" {
-  herd = parse(with_dry_offs("7,2026-04-01"))
+  herd = cows_in(with_dry_offs("7,2026-04-01"))
   expect future_warnings(herd, day("2026-04-01")).is_empty()
   expect future_warnings(herd, day("2026-03-31")) == [
     "dryoffs.csv has 1 event after 2026-03-31, which the lists leave out. The latest is cow 7's, on 2026-04-01",
