@@ -30,6 +30,8 @@ pub fn with_dry_offs(rows: Str, calvings: Str = "7,2024-06-01\n7,2025-06-01") ->
   Files { ..with_tubes("", calvings), dryoffs: "cow,date\n{rows}" }
 }
 
+pub fn needed_header(file: File) -> Text { file.needed.join(",") }
+
 pub fn cows_in(files: Files) -> List<Cow> { records.parse(files).cows }
 
 pub fn problems_in(files: Files) -> Text {

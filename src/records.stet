@@ -3,7 +3,7 @@ import unicode
 import ./consistency
 import ./cows { Breeding, Calving, Cow, DryOff, Finding, PregnancyCheck }
 import ./days { Day, DayCount, last_day }
-import ./folders { Files, Problem, after_calving_column, lost_column }
+import ./folders { Files, Problem }
 import ./rows { BadRow, Header, Row, cell, is_filled_in }
 import ./treatments { AfterCalving, Treatment }
 
@@ -64,7 +64,7 @@ fn Herd.add_breeding(edit self, row: Row) {
   edit cow = @cow_of(row)
   day = date_in_life(row, "date", cow)
   var pregnancy_check = pregnancy_check_of(row, day)
-  if is_filled_in(row, lost_column) { pregnancy_check = with_loss(pregnancy_check, row, cow) }
+  if is_filled_in(row, "lost") { pregnancy_check = with_loss(pregnancy_check, row, cow) }
 
   cow.breedings.push(Breeding {
     line: row.line,
@@ -88,7 +88,7 @@ fn pregnancy_check_of(row: Row, bred: Day) -> PregnancyCheck? {
 
 // Adds the row's date of loss to its check, which has to have found her pregnant.
 fn with_loss(check: PregnancyCheck?, row: Row, cow: Cow) -> PregnancyCheck {
-  lost = date_in_life(row, lost_column, cow)
+  lost = date_in_life(row, "lost", cow)
   if check is not some(made) or made.finding is not :pregnant {
     fail BadRow { message: "`lost` has a date, so `result` has to be pregnant" }
   }
@@ -125,9 +125,9 @@ fn Herd.add_treatment(edit self, row: Row) {
 
 // Its calving is filled in by `consistency.reconcile`.
 fn after_calving_of(row: Row) -> AfterCalving? {
-  if not is_filled_in(row, after_calving_column) { return none }
+  if not is_filled_in(row, "after_calving_days") { return none }
 
-  AfterCalving { days: day_count(row, after_calving_column) }
+  AfterCalving { days: day_count(row, "after_calving_days") }
 }
 
 fn Herd.add_dry_off(edit self, row: Row) {

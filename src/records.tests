@@ -1,5 +1,6 @@
-import ./farms { cows_in, problems_in, with_dry_offs, with_losses, with_rows, with_tubes }
-import ./folders { File }
+import ./farms {
+  cows_in, needed_header, problems_in, with_dry_offs, with_losses, with_rows, with_tubes,
+}
 import ./samples { calved_on, day }
 
 test "each file's rows go to their cow" {
@@ -161,7 +162,7 @@ test "days after calving are never guessed" {
   expect problems_in(with_tubes("7,tube,2025-01-01,2025-01-01,49,{written}"))
     == "treatments:2: `after_calving_days` is \"{written}\", but has to be a whole number of days, 0 or more"
 
-  treatments = "{File.treatments.columns},after_calving_days,After_Calving_Days"
+  treatments = "{needed_header(:treatments)},after_calving_days,After_Calving_Days"
   expect problems_in(Files { ..with_rows(), treatments })
     == "treatments:1: two columns are named `after_calving_days`"
 }

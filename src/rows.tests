@@ -1,5 +1,5 @@
 import ./cows { Cow }
-import ./farms { cows_in, problems_in, with_dry_offs, with_rows }
+import ./farms { cows_in, needed_header, problems_in, with_dry_offs, with_rows }
 import ./samples { Ending, calved_on, day }
 
 test "a file may be as a spreadsheet saves it" {
@@ -45,13 +45,13 @@ test "a file without its columns is refused, even if it's empty" {
 }
 
 test "breedings.csv can't have two columns of losses" {
-  expect problems_in(Files { ..with_rows(), breedings: "{File.breedings.columns},lost,Lost" })
+  expect problems_in(Files { ..with_rows(), breedings: "{needed_header(:breedings)},lost,Lost" })
     == "breedings:1: two columns are named `lost`"
 }
 
 test "with dryoffs.csv, the column of days after calving can't be left out or misspelt" {
   treatments =
-    File.treatments.columns + each("", ",days_after_calving\n7,tube,2026-11-01,2026-11-01,49,4")
+    needed_header(:treatments) + each("", ",days_after_calving\n7,tube,2026-11-01,2026-11-01,49,4")
   expect problems_in(Files { ..with_dry_offs(each("", "7,2026-11-01")), treatments })
     == "treatments:1: there's no `after_calving_days` column. The first row needs "
       + "cow,drug,first_dose,last_dose,withholding_days,after_calving_days"
@@ -256,8 +256,8 @@ fn expect_both_rows_or_refusal(file: File, layout: Layout, notes: [Note], ending
   (first, second) = two_rows(file)
 
   // Two short rows that are read as one have just as many cells as this header.
-  unused = if layout is :short_rows { file.columns.split(',').count() } else { 0 }
-  lines: List<Text> = [file.columns + ",unused".repeat(unused), first, second]
+  unused = if layout is :short_rows { file.needed.size } else { 0 }
+  lines: List<Text> = [needed_header(file) + ",unused".repeat(unused), first, second]
   var text = ""
   for at, line in lines {
     note = notes[at].cell
@@ -278,7 +278,7 @@ fn expect_both_rows_or_refusal(file: File, layout: Layout, notes: [Note], ending
 test "whatever is between any header and its only row, the row is kept or the file is refused" {
   file = each(File.all)
   other = each("notes", "weight 2026", "", "lost", "after_calving_days")
-  headings = file.columns.split(',').list() + [other]
+  headings = file.needed + [other]
   cells = two_rows(file).0.split(',').list() + [""]
   for between in ["", " ", "\t", ",", ";", "\u{b}", "\u{feff}", "\n"] {
     for first in 0..cells.size {
@@ -306,12 +306,12 @@ test "a heading is refused if it has a date anywhere, and not if it only has dig
     for after in ["", "é", "1", "-01"] {
       for date in ["2027-01-05", "0001-01-01", "2028-02-29"] {
         heading = "{before}{date}{after}"
-        expect problems_in(with_file(file, "{heading},{file.columns}"))
+        expect problems_in(with_file(file, "{heading},{needed_header(file)}"))
           .starts_with("{file.name}:1: the heading \"{heading}\" has a date")
       }
 
       for other in ["2026", "20270105", "2027-1-5", "1/5/2027", "1234-56-78"] {
-        expect problems_in(with_file(file, "{before}{other}{after},{file.columns}")) == ""
+        expect problems_in(with_file(file, "{before}{other}{after},{needed_header(file)}")) == ""
       }
     }
   }
@@ -358,15 +358,20 @@ test "a wrong row is reported where it begins, with the later lines that have a 
   file = each(File.all)
   (first, second) = two_rows(file)
   between = each("", "\r\n\n", ",,\n", "\"a\nb\",{first},\"\"\"c\r\n\"\n\n")
-  expect_reported_where_it_begins(file, "notes,{file.columns},vet\n{between}", second)
+  expect_reported_where_it_begins(file, "notes,{needed_header(file)},vet\n{between}", second)
 }
 
 test "a wrong header is reported where it begins, whatever is wrong with it" {
   file = each(File.all)
   above = each("", "\n", "\u{feff}\r\n\n")
-  expect_reported_where_it_begins(file, above, file.columns)
+  expect_reported_where_it_begins(file, above, needed_header(file))
 
-  for header in ["cow", " ", "{file.columns},\"a\nb\",COW", "{file.columns},2027-01-05"] {
+  for header in [
+    "cow",
+    " ",
+    "{needed_header(file)},\"a\nb\",COW",
+    "{needed_header(file)},2027-01-05",
+  ] {
     expect problems_in(with_file(file, "{above}{header}\n{two_rows(file).0}"))
       .starts_with("{file.name}:{above.count("\n") + 1}: ")
   }
