@@ -4,7 +4,7 @@ import ./consistency
 import ./cows { Breeding, Calving, Cow, DryOff, Finding, PregnancyCheck }
 import ./days { Day, DayCount, last_day }
 import ./folders { Files, Problem }
-import ./rows { BadRow, Header, Row, cell, is_filled_in }
+import ./rows { BadRow, Header, Row }
 import ./treatments { AfterCalving, Treatment }
 
 pub data Records { cows: List<Cow>, headers: List<Header> }
@@ -64,18 +64,18 @@ fn Herd.add_breeding(edit self, row: Row) {
   edit cow = @cow_of(row)
   day = date_in_life(row, "date", cow)
   var pregnancy_check = pregnancy_check_of(row, day)
-  if is_filled_in(row, "lost") { pregnancy_check = with_loss(pregnancy_check, row, cow) }
+  if row.is_filled_in("lost") { pregnancy_check = with_loss(pregnancy_check, row, cow) }
 
   cow.breedings.push(Breeding {
     line: row.line,
     date: day,
-    sire: cell(row, "sire"),
+    sire: row.cell("sire"),
     pregnancy_check,
   })
 }
 
 fn pregnancy_check_of(row: Row, bred: Day) -> PregnancyCheck? {
-  if cell(row, "checked") is none and cell(row, "result") is none { return none }
+  if not row.is_filled_in("checked") and not row.is_filled_in("result") { return none }
 
   checked = date(row, "checked")
   if checked < bred { fail BadRow { message: "`checked` is before the breeding" } }
@@ -125,7 +125,7 @@ fn Herd.add_treatment(edit self, row: Row) {
 
 // Its calving is filled in by `consistency.reconcile`.
 fn after_calving_of(row: Row) -> AfterCalving? {
-  if not is_filled_in(row, "after_calving_days") { return none }
+  if not row.is_filled_in("after_calving_days") { return none }
 
   AfterCalving { days: day_count(row, "after_calving_days") }
 }
@@ -158,7 +158,7 @@ fn date_in_life(row: Row, column: Str, cow: Cow) -> Day {
 }
 
 fn optional_date(row: Row, column: Str) -> Day? {
-  if cell(row, column) is none { none } else { date(row, column) }
+  if row.is_filled_in(column) { date(row, column) } else { none }
 }
 
 fn date(row: Row, column: Str) -> Day {
@@ -175,5 +175,5 @@ fn day_count(row: Row, column: Str) -> DayCount {
 }
 
 fn required(row: Row, column: Str) -> Text {
-  cell(row, column) else fail BadRow { message: "`{column}` is blank" }
+  row.cell(column) else fail BadRow { message: "`{column}` is blank" }
 }

@@ -20,6 +20,18 @@ pub type Header {
 pub type Row { pub readonly line: Int, header: read Header, cells: [Text] }
   where cells.size == header.names.size
 
+// Returns none for a blank cell. An optional column that's left out is like one that's blank.
+pub fn Row.cell(self, column: Str) -> Text? {
+  if @header.absent.has(column) { return none }
+
+  at = @header.names.find_where(name => name == column)
+    else panic("the header has each of the file's other columns")
+  text = unicode.trim(@cells[at])
+  if text.is_empty() { none } else { text }
+}
+
+pub fn Row.is_filled_in(self, column: Str) -> Bool { @cell(column) is not none }
+
 // Reads a folder's files one at a time, and keeps what it finds in those so far.
 pub type Reader {
   files: read Files,
@@ -171,17 +183,4 @@ fn joining_breaks(text: Str) -> Map<Int, Char> {
   }
 
   by_line
-}
-
-// An optional column that's left out is like one that's blank.
-pub fn is_filled_in(row: Row, column: Str) -> Bool {
-  row.header.names.has(column) and cell(row, column) is not none
-}
-
-// Returns none for a blank cell.
-pub fn cell(row: Row, column: Str) -> Text? {
-  at = row.header.names.find_where(name => name == column)
-    else panic("the header has each of the file's columns")
-  text = unicode.trim(row.cells[at])
-  if text.is_empty() { none } else { text }
 }
