@@ -1,41 +1,22 @@
 // Runs the whole command over a farm that dries its cows off, and gives them dry cow tubes.
-import server/scenarios { CommandResult, run_command, write_file }
-import ./main
+import server/scenarios { CommandResult }
+import ./farms { Farm }
 
-const cows = """
-  cow,born,left
-  101,2022-09-14,
-  102,2022-10-02,
-  103,2023-01-20,
-  104,2023-11-08,
-  105,2023-11-15,
-  106,2023-02-01,
-  """
-
-// The rows below each header.
-data Farm { calvings: Text, treatments: Text = "", dry_offs: Text? = none }
-
-fn Farm.run(self, query: Str, options: Str = "--on 2027-01-06") -> CommandResult {
-  calvings = "cow,date\n{@calvings}"
-  treatments = "cow,drug,first_dose,last_dose,withholding_days,after_calving_days\n{@treatments}"
-  files: List<(Str, [u8])> = [
-    ("q", query),
-    ("r/cows.csv", cows),
-    ("r/calvings.csv", calvings),
-    ("r/breedings.csv", "cow,date,sire,checked,result\n"),
-    ("r/treatments.csv", treatments),
-  ]
-  var result = CommandResult {}
-  scenarios.run(main.main, autostart: false, files: files, () => {
-    if @dry_offs is some(rows) { write_file("r/dryoffs.csv", "cow,date\n{rows}") }
-    result = run_command("run q r {options}")
-  })
-
-  result
+const six_cows = Farm {
+  cows: """
+    101,2022-09-14,
+    102,2022-10-02,
+    103,2023-01-20,
+    104,2023-11-08,
+    105,2023-11-15,
+    106,2023-02-01,
+    """,
+  has_after_calving_column: true,
 }
 
 test "a calving on the day of the first dose counts, and later calvings don't" with scenarios {
   farm = Farm {
+    ..six_cows,
     calvings: "101,2027-01-02\n102,2026-01-10\n102,2027-01-05\n",
     treatments: "101,tube,2027-01-02,2027-01-02,1,4\n102,tube,2025-11-01,2025-11-01,49,4\n",
   }
@@ -55,11 +36,12 @@ test "a calving on the day of the first dose counts, and later calvings don't" w
 
 test "a second dry-off gives no lists, even for a day before it" with scenarios {
   farm = Farm {
+    ..six_cows,
     calvings: "101,2025-01-10\n101,2026-01-10\n",
     dry_offs: "101,2026-11-20\n101,2025-11-10\n101,2026-11-10\n",
   }
 
-  expect farm.run(`list "All"`, "--on 2025-06-01") == CommandResult {
+  expect farm.run(`list "All"`, "run q r --on 2025-06-01") == CommandResult {
     exit_code: 1,
     stderr: "r/dryoffs.csv:2: cow 101 was already dried off in this lactation, on 2026-11-10\n",
   }
@@ -67,6 +49,7 @@ test "a second dry-off gives no lists, even for a day before it" with scenarios 
 
 test "a dry-off on the day of her first calving gives no lists" with scenarios {
   farm = Farm {
+    ..six_cows,
     calvings: "101,2026-01-10\n102,2026-01-10\n",
     dry_offs: "101,2026-01-11\n102,2026-01-10\n",
   }
@@ -79,6 +62,7 @@ test "a dry-off on the day of her first calving gives no lists" with scenarios {
 
 test "she's dry from the day after a dry-off through the day before she calves" with scenarios {
   farm = Farm {
+    ..six_cows,
     calvings: "101,2026-01-10\n101,2027-01-06\n102,2026-02-19\n103,2026-03-01\n104,2026-03-10\n"
       + "106,2025-12-01\n106,2026-12-20\n",
     dry_offs: "101,2026-11-10\n102,2027-01-05\n103,2027-01-06\n104,2027-01-07\n106,2026-12-20\n",
@@ -104,6 +88,7 @@ test "she's dry from the day after a dry-off through the day before she calves" 
 }
 
 const tubed_farm = Farm {
+  ..six_cows,
   calvings: """
     101,2026-01-10
     102,2026-01-10
@@ -180,7 +165,7 @@ test "a calving that's yet to come gives a held cow no clear day" with scenarios
     """
   stderr = "herd: warning: calvings.csv has 4 events after 2027-01-01, which the lists leave out. "
     + "The latest is cow 104's, on 2027-01-08\n"
-  expect tubed_farm.run(query, "--on 2027-01-01") == CommandResult { stdout, stderr }
+  expect tubed_farm.run(query, "run q r --on 2027-01-01") == CommandResult { stdout, stderr }
 }
 
 test "dryoffs.csv is needed if any list or definition uses it, even one that isn't run"
@@ -192,15 +177,15 @@ test "dryoffs.csv is needed if any list or definition uses it, even one that isn
     "let unused = lactations where dried_off is missing",
   )
   query = "list \"Held\" where on_hold\n{rest}\n"
-  options = "--on 2027-01-06 --list Held"
-  farm = Farm { calvings: "101,2026-01-10\n" }
-  expect farm.run(query, options)
+  command = "run q r --on 2027-01-06 --list Held"
+  farm = Farm { ..six_cows, calvings: "101,2026-01-10\n" }
+  expect farm.run(query, command)
     == CommandResult { exit_code: 2, stderr: "herd: r/dryoffs.csv: no such file or folder\n" }
-  expect Farm { ..farm, dry_offs: "" }.run(query, options).exit_code == 0
+  expect Farm { ..farm, dry_offs: "" }.run(query, command).exit_code == 0
 }
 
 test "a comment, a text, a longer name or `after_calving` doesn't need dryoffs.csv" with scenarios {
   query =
     `let dry_tubes = holds where drug = "dry" list "milking" show dry_tubes.after_calving # dry`
-  expect Farm { calvings: "" }.run(query).exit_code == 0
+  expect six_cows.run(query).exit_code == 0
 }

@@ -1,7 +1,52 @@
-// Sets up a farm's files for tests.
+// Sets up a farm's files for tests, and runs the whole command over them.
+import server/scenarios { CommandResult, run_command, write_file }
 import ./cows { Cow }
 import ./folders { File, Files }
+import ./main
 import ./records
+
+// Each file is given by the rows below its header. The headers are written out here, so that a slip
+// in the program's own table of columns would show.
+pub data Farm {
+  cows: Text = "7,2023-03-01,2027-06-01",
+  calvings: Text = "",
+  breedings: Text = "",
+  treatments: Text = "",
+  dry_offs: Text? = none,  // With none, there's no dryoffs.csv.
+  has_lost_column: Bool = false,
+  has_after_calving_column: Bool = false,
+}
+
+fn Farm.files(self) -> Files {
+  lost = if @has_lost_column { ",lost" } else { "" }
+  after_calving = if @has_after_calving_column { ",after_calving_days" } else { "" }
+  Files {
+    cows: "cow,born,left\n{@cows}",
+    calvings: "cow,date\n{@calvings}",
+    breedings: "cow,date,sire,checked,result{lost}\n{@breedings}",
+    treatments: "cow,drug,first_dose,last_dose,withholding_days{after_calving}\n{@treatments}",
+    dryoffs: @dry_offs.map(rows => "cow,date\n{rows}"),
+  }
+}
+
+// Runs the real main on a simulated machine, with the query in the file q and the records in r/.
+pub fn Farm.run(self, query: Str, command: Str = "run q r --on 2027-01-06") -> CommandResult {
+  texts = @files()
+  files: List<(Str, [u8])> = [
+    ("q", query),
+    ("r/cows.csv", texts.cows),
+    ("r/calvings.csv", texts.calvings),
+    ("r/breedings.csv", texts.breedings),
+    ("r/treatments.csv", texts.treatments),
+  ]
+  var result = CommandResult {}
+  scenarios.run(main.main, autostart: false, files: files, () => {
+    if texts.dryoffs is some(text) { write_file("r/dryoffs.csv", text) }
+    result = run_command(command)
+  })
+
+  result
+}
 
 pub fn with_rows(
   cows: Str = "7,2023-03-01,2027-06-01",

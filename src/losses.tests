@@ -1,41 +1,20 @@
 // Runs the whole command over a farm where some cows have lost their calves.
-import server/scenarios { CommandResult, run_command }
-import ./main
+import server/scenarios { CommandResult }
+import ./farms { Farm }
 
-const cows = """
-  cow,born,left
-  101,2022-09-14,
-  102,2022-10-02,
-  103,2023-01-20,
-  104,2023-02-01,
-  98,2021-02-11,2026-12-01
-  99,2021-03-11,2026-12-01
-  """
-
-const first_calvings = "101,2026-02-01\n102,2026-02-01\n103,2026-02-01\n104,2026-02-01\n"
-
-// The rows below each header.
-data Farm { breedings: Text, later_calvings: Text = "", treatments: Text = "", dry_offs: Text = "" }
-
-fn Farm.run(self, query: Str, today: Str = "2027-01-06") -> CommandResult {
-  calvings = "cow,date\n{first_calvings}{@later_calvings}"
-  breedings = "cow,date,sire,checked,result,lost\n{@breedings}"
-  treatments = "cow,drug,first_dose,last_dose,withholding_days,after_calving_days\n{@treatments}"
-  dry_offs = "cow,date\n{@dry_offs}"
-  files: List<(Str, [u8])> = [
-    ("q", query),
-    ("r/cows.csv", cows),
-    ("r/calvings.csv", calvings),
-    ("r/breedings.csv", breedings),
-    ("r/treatments.csv", treatments),
-    ("r/dryoffs.csv", dry_offs),
-  ]
-  var result = CommandResult {}
-  scenarios.run(main.main, autostart: false, files: files, () => {
-    result = run_command("run q r --on {today}")
-  })
-
-  result
+const calved_cows = Farm {
+  cows: """
+    101,2022-09-14,
+    102,2022-10-02,
+    103,2023-01-20,
+    104,2023-02-01,
+    98,2021-02-11,2026-12-01
+    99,2021-03-11,2026-12-01
+    """,
+  calvings: "101,2026-02-01\n102,2026-02-01\n103,2026-02-01\n104,2026-02-01\n",
+  dry_offs: "",
+  has_lost_column: true,
+  has_after_calving_column: true,
 }
 
 test "a lost pregnancy is found open, and keeps the date of its check" with scenarios {
@@ -61,7 +40,7 @@ test "a lost pregnancy is found open, and keeps the date of its check" with scen
     104  2026-10-05  no        yes   2026-10-05
 
     """
-  expect Farm { breedings }.run(query) == CommandResult { stdout }
+  expect Farm { ..calved_cows, breedings }.run(query) == CommandResult { stdout }
 }
 
 test "after a loss she's ready to breed, and isn't due until she settles again" with scenarios {
@@ -99,19 +78,19 @@ test "after a loss she's ready to breed, and isn't due until she settles again" 
     101  2026-12-20  233 days
 
     """
-  expect Farm { breedings }.run(query) == CommandResult { stdout }
+  expect Farm { ..calved_cows, breedings }.run(query) == CommandResult { stdout }
 }
 
 test "a loss that's yet to come is left out, with a warning" with scenarios {
-  farm = Farm { breedings: "101,2026-09-01,Atlas,2026-10-05,pregnant,2027-01-07" }
+  farm = Farm { ..calved_cows, breedings: "101,2026-09-01,Atlas,2026-10-05,pregnant,2027-01-07" }
   query = `list "Pregnant" where last(breedings).found_pregnant show breedings.lost as "lost"`
-  expect farm.run(query, "2027-01-06") == CommandResult {
+  expect farm.run(query, "run q r --on 2027-01-06") == CommandResult {
     stdout: "Lists for 2027-01-06, with 4 cows in the herd\n\nPregnant: 1 cow\ncow  lost\n101  -\n",
     stderr: "herd: warning: breedings.csv has 1 event after 2027-01-06, which the lists leave out. "
       + "The latest is cow 101's, on 2027-01-07\n",
   }
 
-  expect farm.run(query, "2027-01-07") == CommandResult {
+  expect farm.run(query, "run q r --on 2027-01-07") == CommandResult {
     stdout: "Lists for 2027-01-07, with 4 cows in the herd\n\nPregnant: 0 cows\n",
   }
 }
@@ -119,11 +98,12 @@ test "a loss that's yet to come is left out, with a warning" with scenarios {
 test "a tubed cow that loses her calf stays dry and held, unless it's entered as a calving too"
     with scenarios {
   farm = Farm {
+    ..calved_cows,
     breedings: """
       101,2026-04-10,Atlas,2026-05-15,pregnant,2027-01-03
       102,2026-04-10,Atlas,2026-05-15,pregnant,2027-01-03
       """,
-    later_calvings: "102,2027-01-03",
+    calvings: "{calved_cows.calvings}102,2027-01-03",
     treatments: """
       101,dry cow tube,2026-11-10,2026-11-10,49,4
       102,dry cow tube,2026-11-10,2026-11-10,49,4
@@ -158,6 +138,7 @@ test "a wrong loss gives no lists, even for a day before it" with scenarios {
     r/breedings.csv:6: `lost` is after cow 99 left, on 2026-12-01
 
     """
-  expect Farm { breedings }.run(`list "All"`, each("2027-01-06", "2026-06-01"))
+  today = each("2027-01-06", "2026-06-01")
+  expect Farm { ..calved_cows, breedings }.run(`list "All"`, "run q r --on {today}")
     == CommandResult { exit_code: 1, stderr }
 }

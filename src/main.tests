@@ -1,5 +1,6 @@
-// These tests run the real main on a simulated machine, which has the example's files.
+// These tests run the real main on a simulated machine, most of them with the example's files.
 import server/scenarios { CommandResult, run_command, start_command, write_file }
+import ./farms { Farm }
 
 const morning: [u8] = embed "../example/morning.herd"
 const cows_file: [u8] = embed "../example/records/cows.csv"
@@ -200,23 +201,14 @@ test "twins either side of midnight give no lists, even for a day before them" w
   })
 }
 
-// Runs a query over cows 101 and 102, who haven't been bred. Their folder is from before dry-offs.
-fn run_on_two_cows(query: Str, calvings: Str = "", treatments: Str = "") -> CommandResult {
-  write_file("q", query)
-  write_file("old/cows.csv", "cow,born,left\n101,2022-09-14,\n102,2022-10-02,\n")
-  write_file("old/calvings.csv", "cow,date\n{calvings}")
-  write_file("old/breedings.csv", "cow,date,sire,checked,result\n")
-  write_file("old/treatments.csv", "cow,drug,first_dose,last_dose,withholding_days\n{treatments}")
-  run_command("run q old --on 2027-01-06")
-}
+// Their folder is from before dry-offs.
+const two_cows = Farm { cows: "101,2022-09-14,\n102,2022-10-02,\n" }
 
 test "a comment ends at CR LF, and a file needn't end with a line break" with scenarios {
   query = "\u{feff}list \"OK for the tank\" # not held\r\n  where not on_hold"
   stdout = "Lists for 2027-01-06, with 2 cows in the herd\n\nOK for the tank: 1 cow\ncow\n102\n"
-  with_example(() => {
-    expect run_on_two_cows(query, treatments: "101,dry cow tube,2026-11-25,2026-11-25,49")
-      == CommandResult { stdout }
-  })
+  expect Farm { ..two_cows, treatments: "101,dry cow tube,2026-11-25,2026-11-25,49" }.run(query)
+    == CommandResult { stdout }
 }
 
 test "calvings 31 days apart are two, and rows of one day are one" with scenarios {
@@ -231,9 +223,7 @@ test "calvings 31 days apart are two, and rows of one day are one" with scenario
     102          1   1 day  1 day
 
     """
-  with_example(() => {
-    expect run_on_two_cows(query, calvings) == CommandResult { stdout }
-  })
+  expect Farm { ..two_cows, calvings }.run(query) == CommandResult { stdout }
 }
 
 test "a treatment with a mistyped year is warned of" with scenarios {

@@ -1,8 +1,8 @@
 // Compares the whole command with a herder who keeps a chalkboard for each cow, and updates it day
 // by day. The model uses none of the program's code.
 import time
-import server/scenarios { run_command }
-import ./main
+import server/scenarios
+import ./farms { Farm }
 
 type Tag = Int where 1 <= it <= 3
 
@@ -222,11 +222,7 @@ fn expected_lines(diary: [Entry], visit: Stay, today: Int) -> List<Text> {
 }
 
 fn printed_lines(diary: [Entry], visit: Stay, today: Int) -> List<Text> {
-  var cows = "cow,born,left\n"
-  var calvings = "cow,date\n"
-  var breedings = "cow,date,sire,checked,result,lost\n"
-  var treatments = "cow,drug,first_dose,last_dose,withholding_days,after_calving_days\n"
-  var dry_offs = "cow,date\n"
+  var cows = "", calvings = "", breedings = "", treatments = "", dry_offs = ""
   for tag in reverse 1..=3 {
     stay = stay_of(tag, visit)
     cows.add("{tag},{date(stay.born)},{stay.left.map(day => date(day)) else ""}\n")
@@ -251,24 +247,21 @@ fn printed_lines(diary: [Entry], visit: Stay, today: Int) -> List<Text> {
     }
   }
 
-  files: List<(Str, [u8])> = [
-    ("q", queries),
-    ("farm/cows.csv", cows),
-    ("farm/calvings.csv", calvings),
-    ("farm/breedings.csv", breedings),
-    ("farm/treatments.csv", treatments),
-    ("farm/dryoffs.csv", dry_offs),
-  ]
-  var lines = List<Text>()
-  scenarios.run(main.main, autostart: false, files: files, () => {
-    result = run_command("run q farm --on {date(today)}")
-    expect result.exit_code == 0
-    lines = result.stdout.lines()
-      .filter(line => not line.is_empty() and not line.starts_with("cow"))
-      .map(line => line.words().list().join(" "))
-  })
+  farm = Farm {
+    cows,
+    calvings,
+    breedings,
+    treatments,
+    dry_offs,
+    has_lost_column: true,
+    has_after_calving_column: true,
+  }
 
-  lines
+  result = farm.run(queries, "run q r --on {date(today)}")
+  expect result.exit_code == 0
+  result.stdout.lines()
+    .filter(line => not line.is_empty() and not line.starts_with("cow"))
+    .map(line => line.words().list().join(" "))
 }
 
 // Drawn days come in bunches, 31 days apart. So a cow can calve several times, and yet events often
