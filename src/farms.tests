@@ -15,18 +15,47 @@ pub data Farm {
   dry_offs: Text? = none,  // With none, there's no dryoffs.csv.
   has_lost_column: Bool = false,
   has_after_calving_column: Bool = false,
+  whole_files: Map<File, Text> = Map(),  // See `with_file`.
+}
+
+// Cow 1 is in milk, and her folder has every file and every column.
+pub const one_milker = Farm {
+  cows: "1,2022-01-01,\n",
+  calvings: "1,2026-01-01\n",
+  dry_offs: "",
+  has_lost_column: true,
+  has_after_calving_column: true,
+}
+
+// Puts this text in place of the file's header and rows, for a test of how a file is laid out.
+pub fn Farm.with_file(take self, file: File, text: Str) -> Farm {
+  var farm = self
+  farm.whole_files[file] = text
+  farm
 }
 
 fn Farm.files(self) -> Files {
   lost = if @has_lost_column { ",lost" } else { "" }
   after_calving = if @has_after_calving_column { ",after_calving_days" } else { "" }
-  Files {
+  var files = Files {
     cows: "cow,born,left\n{@cows}",
     calvings: "cow,date\n{@calvings}",
     breedings: "cow,date,sire,checked,result{lost}\n{@breedings}",
     treatments: "cow,drug,first_dose,last_dose,withholding_days{after_calving}\n{@treatments}",
     dryoffs: @dry_offs.map(rows => "cow,date\n{rows}"),
   }
+
+  for file, text in @whole_files {
+    match file {
+      :cows => files.cows = text
+      :calvings => files.calvings = text
+      :breedings => files.breedings = text
+      :treatments => files.treatments = text
+      :dryoffs => files.dryoffs = text
+    }
+  }
+
+  files
 }
 
 // Runs the real main on a simulated machine, with the query in the file q and the records in r/.

@@ -1,6 +1,6 @@
 // These tests run the real main on a simulated machine, most of them with the example's files.
 import server/scenarios { CommandResult, run_command, start_command, write_file }
-import ./farms { Farm }
+import ./farms { Farm, one_milker }
 
 const morning: [u8] = embed "../example/morning.herd"
 const cows_file: [u8] = embed "../example/records/cows.csv"
@@ -105,6 +105,70 @@ test "a mistake in any list is pointed out before the records are read" with sce
     expect run_command(each("check q", "run q nowhere --list Good"))
       == CommandResult { exit_code: 1, stderr }
   })
+}
+
+const penicillin = "1,penicillin,2027-01-05,2027-01-05,4,\n"
+
+test "a `let` can't take a list's `where`" with scenarios {
+  query = "list \"OK for the tank\"\n  let given = treatments\n  where milking and not on_hold\n"
+  stderr = """
+    q:3:3: this `where` would belong to `let given`, and not to the list above it
+      |   where milking and not on_hold
+      |   ^^^^^
+      Move the `let` above the list, or put its value in parentheses.
+
+    """
+  farm = Farm { ..one_milker, treatments: penicillin }
+  expect farm.run(query, each("check q", "run q r --on 2027-01-06"))
+    == CommandResult { exit_code: 1, stderr }
+}
+
+test "nor can a later `let`, below a list that has other parts" with scenarios {
+  queries = """
+    list "OK" show age
+    let wait = 3 days
+    let given = treatments where milking
+    list "Held" where on_hold
+    """
+  result = one_milker.run(queries, "check q")
+  expect result.exit_code == 1 and result.stdout == "" and result.stderr.starts_with("q:3:24: ")
+}
+
+test "other definitions may have a `where`" with scenarios {
+  queries = """
+    let pen = treatments where drug = "penicillin"
+    list "All" show count(pen) as "pen"
+    let tubes = (treatments where drug = "tube")
+    let long = count(treatments where withholding > 5 days)
+    list "Tubed" where any(tubes) show long
+    let recent = treatments where today - last_dose < 7 days
+    list "Recent" where any(recent)
+    """
+  farm = Farm {
+    ..one_milker,
+    cows: "1,2022-01-01,\n2,2022-02-01,\n",
+    calvings: "1,2026-01-01\n2,2026-02-01\n",
+    treatments: "{penicillin}2,tube,2026-12-01,2026-12-01,7,\n",
+  }
+
+  stdout = """
+    Lists for 2027-01-06, with 2 cows in the herd
+
+    All: 2 cows
+    cow  pen
+    1      1
+    2      0
+
+    Tubed: 1 cow
+    cow  long
+    2       1
+
+    Recent: 1 cow
+    cow
+    1
+
+    """
+  expect farm.run(queries) == CommandResult { stdout }
 }
 
 test "a comment can't swallow the line below it" with scenarios {

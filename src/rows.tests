@@ -1,5 +1,6 @@
+import server/scenarios { CommandResult }
 import ./cows { Cow }
-import ./farms { cows_in, needed_header, problems_in, with_dry_offs, with_rows }
+import ./farms { cows_in, needed_header, one_milker, problems_in, with_dry_offs, with_rows }
 import ./samples { Ending, calved_on, day }
 
 test "a file may be as a spreadsheet saves it" {
@@ -379,4 +380,54 @@ test "a wrong header is reported where it begins, whatever is wrong with it" {
 
 test "a file of just blank lines is reported at line 1" {
   expect problems_in(with_file(:calvings, "\n\r\n\n")).starts_with("calvings:1: there's no `cow`")
+}
+
+// The tests below run the whole command over slips that are easy to make, and could hide held milk.
+const dump_milk = "list \"Dump milk\" where on_hold and milking\n"
+const treatments_header = "cow,drug,first_dose,last_dose,withholding_days,after_calving_days"
+
+fn refusal(line: Str) -> CommandResult { CommandResult { exit_code: 1, stderr: "{line}\n" } }
+
+test "a row that's joined to its header gives no lists" with scenarios {
+  joined = "has a date in it, so a row may have been joined to the header"
+  treatments = "{treatments_header},notes1,penicillin,2027-01-05,2027-01-05,4,,\n"
+  expect one_milker.with_file(:treatments, treatments).run(dump_milk)
+    == refusal("r/treatments.csv:1: the heading \"2027-01-05\" {joined}")
+
+  breedings = "cow,date,sire,checked,result,lost1,2026-04-10,Bolt,2026-05-20,pregnant,\n"
+  expect one_milker.with_file(:breedings, breedings).run(dump_milk)
+    == refusal("r/breedings.csv:1: the heading \"2026-04-10\" {joined}")
+}
+
+test "a heading may have a year, and a header needn't end with a line break" with scenarios {
+  farm = one_milker
+    .with_file(:cows, "cow,born,left,weight 2026\n1,2022-01-01,,610\n2,2022-02-01,,640\n")
+    .with_file(:breedings, "cow,date,sire,checked,result,lost")
+  stdout = "Lists for 2027-01-06, with 2 cows in the herd\n\nAll: 2 cows\ncow\n1\n2\n"
+  expect farm.run(`list "All"`) == CommandResult { stdout }
+}
+
+test "a ditto mark is reported at its own row, and not at the next quoted note" with scenarios {
+  treatments = """
+    {treatments_header},notes
+    1,penicillin,2026-03-01,2026-03-01,4,,"
+    1,penicillin,2026-06-01,2026-06-01,4,,
+    1,tube,2027-01-05,2027-01-05,4,,"left, rear"
+
+    """
+  expect one_milker.with_file(:treatments, treatments).run(dump_milk) == refusal(
+    "r/treatments.csv:2: quotes make this row run on to line 4, "
+      + "where there's text after a cell's closing quote"
+  )
+}
+
+test "a wrong header below blank lines is reported at its own line" with scenarios {
+  expect one_milker.with_file(:dryoffs, "\n\ncow,day\n").run(dump_milk)
+    == refusal("r/dryoffs.csv:3: there's no `date` column. The first row needs cow,date")
+
+  expect one_milker.with_file(:calvings, "\ndate,cow,notes2026-01-01,1,\n").run(dump_milk)
+    == refusal(
+      "r/calvings.csv:2: the heading \"notes2026-01-01\" has a date in it, "
+        + "so a row may have been joined to the header"
+    )
 }
