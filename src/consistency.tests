@@ -1,15 +1,15 @@
-import ./farms { cows_in, problems_in, with_dry_offs, with_rows, with_tubes }
-import ./folders { Files }
+import ./farms { Farm, cows_in, problems_in, with_dry_offs, with_tubes }
 import ./samples { day }
 
 test "calvings that are too close are reported in order, among the other wrong rows" {
-  files = with_rows(
+  farm = Farm {
     calvings: "7,2025-01-31\n7,\n7,2025-01-01\n7,2025-01-31\n7,2025-03-03\n7,2027-06-01\n7,2027-06-02",
     breedings: "7,,,,",
-  )
+  }
+
   too_close = "cow 7 also calved on 2025-01-01, only 30 days earlier. "
     + "Calvings have to be 31 days or more apart, and twins go under one date"
-  expect problems_in(files) == """
+  expect problems_in(farm) == """
     calvings:2: {too_close}
     calvings:3: `date` is blank
     calvings:5: {too_close}
@@ -38,7 +38,7 @@ test "just the rows that are 1 to 30 days after a calving of that cow are report
   }
 
   calvings = rows.map(((tag, calved)) => "{tag},{days.format(calved)}").join("\n")
-  found = problems_in(with_rows(cows: "7,2023-03-01,\n8,2023-03-01,", calvings: calvings))
+  found = problems_in(Farm { cows: "7,2023-03-01,\n8,2023-03-01,", calvings })
   expect found.lines().map(line => line.cut(',').0).join("\n") == expected.join("\n")
 }
 
@@ -57,7 +57,7 @@ test "those two checks wait for calvings.csv to be right, and for no other file"
   calvings = "7,2025-06-01\n" + each("8,2024-06-01", "7,2025-06-02", "7")
   found = problems_in(with_dry_offs(rows, calvings))
   expect found.starts_with("calvings:3: ") and found.lines()[1..] == ["dryoffs:5: `date` is blank"]
-  expect problems_in(Files { ..with_dry_offs(rows), breedings: "" }).count("dryoffs:") == 3
+  expect problems_in(with_dry_offs(rows).with_file(:breedings, "")).count("dryoffs:") == 3
 }
 
 type Year = Int where 0 <= it <= 2
@@ -82,8 +82,8 @@ test "just the dry-offs in lactation 0, or after their lactation's first, are re
     }
   }
 
-  files = with_dry_offs(as_rows(rows), as_rows(calvings))
-  expect problems_in(Files { ..files, cows: "{files.cows}\n8,2023-03-01," }) == expected.join("\n")
+  farm = with_dry_offs(as_rows(rows), as_rows(calvings))
+  expect problems_in(Farm { ..farm, cows: "{farm.cows}\n8,2023-03-01," }) == expected.join("\n")
 }
 
 fn calvings_before(calvings: [(Tag, Int)], event: (Tag, Int)) -> Int {

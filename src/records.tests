@@ -1,16 +1,15 @@
-import ./farms {
-  cows_in, needed_header, problems_in, with_dry_offs, with_losses, with_rows, with_tubes,
-}
+import ./farms { Farm, cows_in, needed_header, problems_in, with_dry_offs, with_tubes }
 import ./samples { calved_on, day }
 
 test "each file's rows go to their cow" {
-  files = with_rows(
+  farm = Farm {
     cows: "7,2023-03-01,\nB2,2024-01-01,2026-01-01",
     calvings: "7,2025-04-01",
     breedings: "b2,2025-05-01,,,\n7,2025-06-01,Atlas,2025-07-05,Open",
     treatments: "7,\"Pen, G\",2025-04-02,2025-04-04,5",
-  )
-  [first, second] = cows_in(files) else panic("there are two cows")
+  }
+
+  [first, second] = cows_in(farm) else panic("there are two cows")
   expect first.calvings == calved_on([day("2025-04-01")])
   expect first.breedings == [
     Breeding {
@@ -38,11 +37,9 @@ test "each file's rows go to their cow" {
 }
 
 test "a wrong cow is refused" {
-  expect problems_in(
-    with_rows(
-      cows: "a,2023-01-01,\nA,2023-01-01,\n,2023-01-01,\nb,2023-01-02,2023-01-01\nc,1/2/23,"
-    )
-  ) == """
+  expect problems_in(Farm {
+    cows: "a,2023-01-01,\nA,2023-01-01,\n,2023-01-01,\nb,2023-01-02,2023-01-01\nc,1/2/23,",
+  }) == """
     cows:3: cow A is listed twice
     cows:4: `cow` is blank
     cows:5: `left` is before `born`
@@ -51,11 +48,12 @@ test "a wrong cow is refused" {
 }
 
 test "every wrong calving and breeding is reported" {
-  files = with_rows(
+  farm = Farm {
     calvings: "8,2025-01-01\n7,2023-03-01\n7,2023-02-28\n7,2027-06-02",
     breedings: "7,2025-01-02,,2025-01-01,open\n7,2025-01-02,,,open\n7,2025-01-02,,2025-03-01,yes",
-  )
-  expect problems_in(files) == """
+  }
+
+  expect problems_in(farm) == """
     calvings:2: cow 8 isn't in cows.csv
     calvings:3: `date` is the day that cow 7 was born
     calvings:4: `date` is before cow 7 was born, on 2023-03-01
@@ -67,20 +65,21 @@ test "every wrong calving and breeding is reported" {
 }
 
 test "a tag is never reused, and leading zeros make another tag" {
-  expect problems_in(with_rows(cows: "7,2020-01-01,2021-01-01\n007,2020-01-01,\n7,2023-01-01,"))
+  expect problems_in(Farm { cows: "7,2020-01-01,2021-01-01\n007,2020-01-01,\n7,2023-01-01," })
     == "cows:4: cow 7 is listed twice"
 }
 
 test "a wrong cow's records aren't reported too" {
-  expect problems_in(with_rows(cows: "7,,", calvings: "7,2025-01-01")) == "cows:2: `born` is blank"
+  expect problems_in(Farm { cows: "7,,", calvings: "7,2025-01-01" }) == "cows:2: `born` is blank"
 }
 
 test "a breeding or a first dose has to be in her time in the herd" {
-  files = with_rows(
+  farm = Farm {
     breedings: "7,2023-02-28,,,\n7,2027-06-01,,,\n7,2027-06-02,,,",
     treatments: "7,pen,2023-02-28,2023-03-01,4\n7,pen,2023-03-01,2027-06-02,4\n7,pen,2027-06-02,2027-06-02,4",
-  )
-  expect problems_in(files) == """
+  }
+
+  expect problems_in(farm) == """
     breedings:2: `date` is before cow 7 was born, on 2023-03-01
     breedings:4: `date` is after cow 7 left, on 2027-06-01
     treatments:2: `first_dose` is before cow 7 was born, on 2023-03-01
@@ -89,13 +88,15 @@ test "a breeding or a first dose has to be in her time in the herd" {
 }
 
 test "a pregnancy check without its result isn't dropped" {
-  expect problems_in(with_rows(breedings: "7,2025-01-02,,2025-02-10,"))
+  expect problems_in(Farm { breedings: "7,2025-01-02,,2025-02-10," })
     == "breedings:2: `result` is blank"
 }
 
+fn with_losses(rows: Str) -> Farm { Farm { breedings: rows, has_lost_column: true } }
+
 test "a blank for a loss is like no column at all" {
   row = "7,2025-01-02,," + each(",", "2025-02-10,open", "2025-02-10,pregnant")
-  expect cows_in(with_losses("{row},{each("", " ")}")) == cows_in(with_rows(breedings: row))
+  expect cows_in(with_losses("{row},{each("", " ")}")) == cows_in(Farm { breedings: row })
 }
 
 test "a loss, from the day of the check to the day she left, changes only that check" {
@@ -131,7 +132,7 @@ test "every wrong loss is reported" {
 }
 
 test "two identical treatments are told apart by their lines" {
-  herd = cows_in(with_rows(treatments: "7,pen,2025-01-01,2025-01-01,4\n".repeat(2)))
+  herd = cows_in(Farm { treatments: "7,pen,2025-01-01,2025-01-01,4\n".repeat(2) })
   expect herd[0].treatments.map(treatment => treatment.line) == [2, 3]
 }
 
@@ -143,7 +144,7 @@ test "a treatment's withholding is never guessed" {
     7,pen,2025-01-02,2025-01-01,4
     7,pen,2025-01-01,9999-12-30,1
     """
-  expect problems_in(with_rows(treatments: treatments)) == """
+  expect problems_in(Farm { treatments }) == """
     treatments:2: `withholding_days` is blank
     treatments:3: `withholding_days` is "-1", but has to be a whole number of days, 0 or more
     treatments:4: `last_dose` is blank
@@ -154,7 +155,7 @@ test "a treatment's withholding is never guessed" {
 
 test "a blank for days after calving is like no column at all" {
   row = "7,pen,2025-01-01,2025-01-01,4"
-  expect cows_in(with_tubes("{row},{each("", " ")}")) == cows_in(with_rows(treatments: row))
+  expect cows_in(with_tubes("{row},{each("", " ")}")) == cows_in(Farm { treatments: row })
 }
 
 test "days after calving are never guessed" {
@@ -163,7 +164,7 @@ test "days after calving are never guessed" {
     == "treatments:2: `after_calving_days` is \"{written}\", but has to be a whole number of days, 0 or more"
 
   treatments = "{needed_header(:treatments)},after_calving_days,After_Calving_Days"
-  expect problems_in(Files { ..with_rows(), treatments })
+  expect problems_in(Farm {}.with_file(:treatments, treatments))
     == "treatments:1: two columns are named `after_calving_days`"
 }
 
@@ -181,6 +182,6 @@ test "a dry-off's row is checked like any other" {
     dryoffs:5: `date` is after cow 7 left, on 2027-06-01
     dryoffs:6: this row has 1 cell, but the first row has 2
     """
-  expect problems_in(Files { ..with_tubes(""), dryoffs: "" })
+  expect problems_in(with_tubes("").with_file(:dryoffs, ""))
     == "dryoffs:1: there's no `cow` column. The first row needs cow,date"
 }

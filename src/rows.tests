@@ -1,16 +1,17 @@
 import server/scenarios { CommandResult }
 import ./cows { Cow }
-import ./farms { cows_in, needed_header, one_milker, problems_in, with_dry_offs, with_rows }
+import ./farms { Farm, cows_in, needed_header, one_milker, problems_in, with_dry_offs }
 import ./samples { Ending, calved_on, day }
 
 test "a file may be as a spreadsheet saves it" {
   cows = "\u{feff}Born, Cow ,Pen,Left,,\r\n2023-03-01, 7 ,north,,,\r\n,,,,,\r\n"
-  expect cows_in(Files { ..with_rows(), cows }) == [Cow { tag: "7", born: day("2023-03-01") }]
+  expect cows_in(Farm {}.with_file(:cows, cows)) == [Cow { tag: "7", born: day("2023-03-01") }]
 }
 
 test "other columns are ignored, even if two have the same name" {
   calvings = "cow,initials,date,{each("initials", "Initials")}\n7,JB,2025-01-01,MK"
-  expect cows_in(Files { ..with_rows(), calvings })[0].calvings == calved_on([day("2025-01-01")])
+  expect cows_in(Farm {}.with_file(:calvings, calvings))[0].calvings
+    == calved_on([day("2025-01-01")])
 }
 
 table Heading | cell: Str {
@@ -32,39 +33,39 @@ test "a column that's added changes nothing, unless it's one of the file's own" 
     row.insert(at, "2026-02-02")
   }
 
-  files = Files { ..with_rows(), calvings: "{header.join(",")}\n{row.join(",")}" }
+  farm = Farm {}.with_file(:calvings, "{header.join(",")}\n{row.join(",")}")
   if added.any(column => column.0 is :own | :own_again) {
-    expect problems_in(files).starts_with("calvings:1: two columns")
+    expect problems_in(farm).starts_with("calvings:1: two columns")
   } else {
-    expect cows_in(files) == cows_in(with_rows(calvings: "7,2025-01-01"))
+    expect cows_in(farm) == cows_in(Farm { calvings: "7,2025-01-01" })
   }
 }
 
 test "a file without its columns is refused, even if it's empty" {
-  expect problems_in(Files { ..with_rows(), calvings: each("", "cow,day\n") })
+  expect problems_in(Farm {}.with_file(:calvings, each("", "cow,day\n")))
     .starts_with("calvings:1: there's no")
 }
 
 test "breedings.csv can't have two columns of losses" {
-  expect problems_in(Files { ..with_rows(), breedings: "{needed_header(:breedings)},lost,Lost" })
+  expect problems_in(Farm {}.with_file(:breedings, "{needed_header(:breedings)},lost,Lost"))
     == "breedings:1: two columns are named `lost`"
 }
 
 test "with dryoffs.csv, the column of days after calving can't be left out or misspelt" {
   treatments =
     needed_header(:treatments) + each("", ",days_after_calving\n7,tube,2026-11-01,2026-11-01,49,4")
-  expect problems_in(Files { ..with_dry_offs(each("", "7,2026-11-01")), treatments })
+  expect problems_in(with_dry_offs(each("", "7,2026-11-01")).with_file(:treatments, treatments))
     == "treatments:1: there's no `after_calving_days` column. The first row needs "
       + "cow,drug,first_dose,last_dose,withholding_days,after_calving_days"
 }
 
 test "a row that's cut short is refused" {
-  expect problems_in(with_rows(treatments: each("7,pen,2025-01-01", "7,\"pen")))
+  expect problems_in(Farm { treatments: each("7,pen,2025-01-01", "7,\"pen") })
     .starts_with("treatments:2: ")
 }
 
 test "each row with too few or too many cells is reported" {
-  expect problems_in(with_rows(calvings: "7\n \n7,2025-01-01,twins\n7,2026-01-01")) == """
+  expect problems_in(Farm { calvings: "7\n \n7,2025-01-01,twins\n7,2026-01-01" }) == """
     calvings:2: this row has 1 cell, but the first row has 2
     calvings:4: this row has 3 cells, but the first row has 2
     """
@@ -83,7 +84,8 @@ test "ditto marks in a column of notes can't hide a row" {
     7,pen,2025-02-01,2025-02-01,4,"
     7,pen,2025-03-01,2025-03-01,4,"
     """
-  expect problems_in(Files { ..with_rows(), treatments }) == "treatments:3: {runs_on("to line 4")}"
+  expect problems_in(Farm {}.with_file(:treatments, treatments))
+    == "treatments:3: {runs_on("to line 4")}"
 }
 
 test "ditto marks can't hide a row that's also mistyped or short" {
@@ -94,31 +96,32 @@ test "ditto marks can't hide a row that's also mistyped or short" {
     "7,\",2025-2-1,2025-2-1,40,,\n7,\",2025-03-01,2025-03-01,4,,",
   )
   treatments = "cow,drug,first_dose,last_dose,withholding_days,notes,vet\n{rows}"
-  expect problems_in(Files { ..with_rows(), treatments }) == "treatments:2: {runs_on("to line 3")}"
+  expect problems_in(Farm {}.with_file(:treatments, treatments))
+    == "treatments:2: {runs_on("to line 3")}"
 }
 
 test "a quote in the header can't hide a row" {
-  expect problems_in(Files { ..with_rows(), calvings: "cow,date,\"notes\n7,2025-01-01,\"\n" })
+  expect problems_in(Farm {}.with_file(:calvings, "cow,date,\"notes\n7,2025-01-01,\"\n"))
     == "calvings:1: {runs_on("to line 2")}"
 }
 
 test "ditto marks can't hide a row that follows a CR alone" {
   treatments = "cow,drug,first_dose,last_dose,withholding_days,note\n"
     + "7,dry cow tube,2026-11-25,2026-11-25,49,\"\r7,mastitis tube,2027-01-04,2027-01-06,3,\"\n"
-  expect problems_in(Files { ..with_rows(), treatments })
+  expect problems_in(Farm {}.with_file(:treatments, treatments))
     == "treatments:2: {runs_on("into the lines below")}"
 }
 
 test "a file whose lines end with U+2028 isn't taken for a header with no rows" {
   calvings = "{each("", "\u{feff}")}cow,date,notes\u{2028}7,2025-01-01,twins\u{2028}"
-  expect problems_in(Files { ..with_rows(), calvings })
+  expect problems_in(Farm {}.with_file(:calvings, calvings))
     == "calvings:1: this line break is U+2028, but has to be LF or CR LF"
 }
 
 test "rows that a Unicode line break joins are reported with their line, and so are later ones" {
   calvings = "\ncow,date,notes,vet\r\n\r\n7,2024-01-01,\"a\rb\nc\",Jo\n"
     + "7,2025-01-01,sore\u{85}7,2026-01-01\n7,,,\n"
-  expect problems_in(Files { ..with_rows(), calvings }) == """
+  expect problems_in(Farm {}.with_file(:calvings, calvings)) == """
     calvings:6: this line break is U+0085, but has to be LF or CR LF
     calvings:7: `date` is blank
     """
@@ -127,13 +130,13 @@ test "rows that a Unicode line break joins are reported with their line, and so 
 test "a line break that can't hide a row may be in a note" {
   cells = each("\"a\rb\",Jo", "\"a\u{2028}b\",Jo", "\"a\"\"\u{85}b\",Jo", "\"a, b\",Jo\u{2029}Al")
   calvings = "cow,date,notes,vet\n7,2025-01-01,{cells}\n7,2026-01-01,,\n"
-  expect cows_in(Files { ..with_rows(), calvings })[0].calvings.size == 2
+  expect cows_in(Farm {}.with_file(:calvings, calvings))[0].calvings.size == 2
 }
 
 test "a vertical tab or a form feed is part of its cell, even before a comma" {
   c = each("\u{b}", "\u{c}")
   calvings = "cow,notes,date\n7,a{c}b,2025-01-01\n7,\"a{c}b, c\",2026-01-01\n"
-  expect cows_in(Files { ..with_rows(), calvings })[0].calvings
+  expect cows_in(Farm {}.with_file(:calvings, calvings))[0].calvings
     == calved_on([day("2025-01-01"), day("2026-01-01")])
 }
 
@@ -141,13 +144,13 @@ test "a note may have several lines, or commas and dates" {
   note =
     each("hard pull\nvet came on 2025-01-02", "seen\n2025-01-02", "seen, 2025-01-02, 2025-01-03")
   calvings = "cow,date,notes\n7,2025-01-01,\"{note}\"\n7,2026-01-01,\n"
-  expect cows_in(Files { ..with_rows(), calvings })[0].calvings.map(calving => calving.date)
+  expect cows_in(Farm {}.with_file(:calvings, calvings))[0].calvings.map(calving => calving.date)
     == [day("2025-01-01"), day("2026-01-01")]
 }
 
 test "a note with both a line break and a comma is refused, since it could be a mistyped row" {
   note = each("hard pull,\nvet came, twice, on 2025-01-02", "seen,\n2025-01-02")
-  expect problems_in(Files { ..with_rows(), calvings: "cow,date,notes\n7,2025-01-01,\"{note}\"\n" })
+  expect problems_in(Farm {}.with_file(:calvings, "cow,date,notes\n7,2025-01-01,\"{note}\"\n"))
     == "calvings:2: {runs_on("to line 3")}"
 }
 
@@ -189,7 +192,7 @@ fn expect_kept_or_refused(rows: [Typed], column: Place) {
   var header: List<Str> = ["cow", "date", "vet"]
   header.insert(column, "notes")
   calvings = "{header.join(",")}\n{rows.map(row => row.line(column)).join("\n")}"
-  herd = cows_in(Files { ..with_rows(), calvings }) catch _ {
+  herd = cows_in(Farm {}.with_file(:calvings, calvings)) catch _ {
     expect rows.any(row => row.slip != :correct or row.note is :ditto | :unclosed | :inches)
     return
   }
@@ -214,14 +217,9 @@ table two_rows(file: File) -> (Str, Str) {
 }
 
 // The other files are right, and have what those two rows need.
-fn with_file(file: File, text: Str) -> Files {
-  match file {
-    :cows => Files { ..with_rows(), cows: text }
-    :calvings => Files { ..with_rows(), calvings: text }
-    :breedings => Files { ..with_rows(), breedings: text }
-    :treatments => Files { ..with_rows(), treatments: text }
-    :dryoffs => Files { ..with_dry_offs(""), dryoffs: text }
-  }
+fn farm_with(file: File, text: Str) -> Farm {
+  others = if file is :dryoffs { with_dry_offs("") } else { Farm {} }
+  others.with_file(file, text)
 }
 
 fn rows_kept(herd: [Cow], file: File) -> Int {
@@ -266,7 +264,7 @@ fn expect_both_rows_or_refusal(file: File, layout: Layout, notes: [Note], ending
     text.add(endings[at].text)
   }
 
-  herd = cows_in(with_file(file, text)) catch _ {
+  herd = cows_in(farm_with(file, text)) catch _ {
     expect layout is :short_rows
       or notes.has(:ditto)
       or endings.any(ending => ending is not :lf | :cr_lf)
@@ -285,7 +283,7 @@ test "whatever is between any header and its only row, the row is kept or the fi
     for first in 0..cells.size {
       for quote in ["", "\""] {
         text = as_line(headings, first, quote) + between + as_line(cells, first, quote)
-        herd = cows_in(with_file(file, text)) catch _ {
+        herd = cows_in(farm_with(file, text)) catch _ {
           expect between != "\n"
           continue
         }
@@ -307,12 +305,12 @@ test "a heading is refused if it has a date anywhere, and not if it only has dig
     for after in ["", "é", "1", "-01"] {
       for date in ["2027-01-05", "0001-01-01", "2028-02-29"] {
         heading = "{before}{date}{after}"
-        expect problems_in(with_file(file, "{heading},{needed_header(file)}"))
+        expect problems_in(farm_with(file, "{heading},{needed_header(file)}"))
           .starts_with("{file.name}:1: the heading \"{heading}\" has a date")
       }
 
       for other in ["2026", "20270105", "2027-1-5", "1/5/2027", "1234-56-78"] {
-        expect problems_in(with_file(file, "{before}{other}{after},{needed_header(file)}")) == ""
+        expect problems_in(farm_with(file, "{before}{other}{after},{needed_header(file)}")) == ""
       }
     }
   }
@@ -346,7 +344,7 @@ fn expect_reported_where_it_begins(file: File, above: Str, cells: Str) {
   for fault in Fault.all {
     for breaks in 0..=2 {
       note = "\"sore{"\n".repeat(breaks)}\""
-      found = problems_in(with_file(file, "{above}{note},{cells},{fault.cell}\n"))
+      found = problems_in(farm_with(file, "{above}{note},{cells},{fault.cell}\n"))
       expect found.starts_with("{file.name}:{start}: ") and found.lines().size == 1
       for below in 1..=6 {
         expect found.contains("line {start + below}") == fault.marks().has(below - breaks)
@@ -373,13 +371,13 @@ test "a wrong header is reported where it begins, whatever is wrong with it" {
     "{needed_header(file)},\"a\nb\",COW",
     "{needed_header(file)},2027-01-05",
   ] {
-    expect problems_in(with_file(file, "{above}{header}\n{two_rows(file).0}"))
+    expect problems_in(farm_with(file, "{above}{header}\n{two_rows(file).0}"))
       .starts_with("{file.name}:{above.count("\n") + 1}: ")
   }
 }
 
 test "a file of just blank lines is reported at line 1" {
-  expect problems_in(with_file(:calvings, "\n\r\n\n")).starts_with("calvings:1: there's no `cow`")
+  expect problems_in(farm_with(:calvings, "\n\r\n\n")).starts_with("calvings:1: there's no `cow`")
 }
 
 // The tests below run the whole command over slips that are easy to make, and could hide held milk.

@@ -1,15 +1,14 @@
 import server/scenarios { CommandResult }
-import ./farms { Farm, cows_in, one_milker, with_dry_offs, with_rows }
+import ./farms { Farm, cows_in, one_milker, with_dry_offs }
 import ./samples { day }
 
 test "each kind of event is warned of until its day comes" {
-  herd = cows_in(
-    with_rows(
-      calvings: "7,2025-01-01",
-      breedings: "7,2025-03-01,,2025-04-10,open",
-      treatments: "7,pen,2025-02-01,2025-12-01,4",
-    )
-  )
+  herd = cows_in(Farm {
+    calvings: "7,2025-01-01",
+    breedings: "7,2025-03-01,,2025-04-10,open",
+    treatments: "7,pen,2025-02-01,2025-12-01,4",
+  })
+
   counts = ["2023-02-28", "2023-03-01", "2025-01-01", "2025-02-01", "2025-04-09", "2025-04-10"].map(
     today => future_warnings(herd, day(today)).size
   )
@@ -17,19 +16,18 @@ test "each kind of event is warned of until its day comes" {
 }
 
 test "a warning counts every cow's events, and names the latest" {
-  herd = cows_in(
-    with_rows(
-      cows: "7,2023-03-01,\n8,2023-03-01,",
-      calvings: "7,2026-01-01\n8,2062-01-01\n8,2026-01-02",
-    )
-  )
+  herd = cows_in(Farm {
+    cows: "7,2023-03-01,\n8,2023-03-01,",
+    calvings: "7,2026-01-01\n8,2062-01-01\n8,2026-01-02",
+  })
+
   expect future_warnings(herd, day("2025-12-31")) == [
     "calvings.csv has 3 events after 2025-12-31, which the lists leave out. The latest is cow 8's, on 2062-01-01",
   ]
 }
 
 test "a cow that has left is warned of too" {
-  herd = cows_in(with_rows(breedings: "7,2027-05-01,,2072-06-01,open"))
+  herd = cows_in(Farm { breedings: "7,2027-05-01,,2072-06-01,open" })
   expect future_warnings(herd, day("2027-07-01")).size == 1
 }
 
