@@ -1,13 +1,9 @@
-// Returns the message and the text that it points at, or "" if there's no mistake.
-fn mistake_in(text: Str) -> Text {
-  _ = compile(text) catch e { return "{text[e.span.start..e.span.end]}: {e.message}" }
-  ""
-}
+import ./samples { mistake_in }
 
 // Returns an expression's type, or its mistake.
 fn verdict(expression: Str) -> Text {
   text = "let bred = any(breedings) let x = {expression} list \"A\""
-  program = compile(text) catch _ { return mistake_in(text) }
+  program = compile(text) catch _ { return mistake_in(compile, text) }
   (program.definitions.get("x") else panic("x is defined")).type_of.noun()
 }
 
@@ -63,8 +59,8 @@ test "series, tests and single values aren't mixed up" {
 
 test "a name is defined once, above its uses" {
   expect verdict("x") == "x: `x` isn't a known name"
-  expect mistake_in("let age = 1") == "age: `age` is a built-in name"
-  expect mistake_in("let a = 1 let a = 2") == "a: `a` is already defined"
+  expect mistake_in(compile, "let age = 1") == "age: `age` is a built-in name"
+  expect mistake_in(compile, "let a = 1 let a = 2") == "a: `a` is already defined"
   expect compile("list \"A\" where on_hlod") fails Mistake {
     hint: some("Did you mean `on_hold`?"),
     ..,
@@ -77,25 +73,26 @@ test "the names for dry cows are built in, and each has its own record" {
   expect verdict("previous.dry") == "dry: a lactation has no `dry`"
 
   name = each("dry", "milking", "dried_off", "after_calving")
-  expect mistake_in("let {name} = 1") == "{name}: `{name}` is a built-in name"
+  expect mistake_in(compile, "let {name} = 1") == "{name}: `{name}` is a built-in name"
 }
 
 test "`lost` is a built-in date of a breeding" {
   expect verdict("last(breedings).lost") == "a date"
   expect verdict("lost") == "lost: `lost` belongs to a breeding"
-  expect mistake_in("let lost = count(breedings where found_open)")
+  expect mistake_in(compile, "let lost = count(breedings where found_open)")
     == "lost: `lost` is a built-in name"
 }
 
 test "each part of a list is checked" {
-  expect mistake_in("list \"A\" where age")
+  expect mistake_in(compile, "list \"A\" where age")
     == "age: this has to be a yes-or-no test, but it's a duration"
-  expect mistake_in("list \"A\" show age, holds") == "holds: can't show a series of treatments"
-  expect mistake_in("list \"A\" sort by holds.drug")
+  expect mistake_in(compile, "list \"A\" show age, holds")
+    == "holds: can't show a series of treatments"
+  expect mistake_in(compile, "list \"A\" sort by holds.drug")
     == "holds.drug: can't sort by a series of texts"
-  expect mistake_in("list \"A\" sort by previous") == "previous: can't sort by a lactation"
-  expect mistake_in("list \"A\" list \"a\"") == "\"a\": an earlier list has this title"
-  expect mistake_in("# nothing") == ": this file has no lists"
+  expect mistake_in(compile, "list \"A\" sort by previous") == "previous: can't sort by a lactation"
+  expect mistake_in(compile, "list \"A\" list \"a\"") == "\"a\": an earlier list has this title"
+  expect mistake_in(compile, "# nothing") == ": this file has no lists"
 }
 
 expect verdict("1" + " + 1".repeat(2000)).ends_with("this has too many parts")

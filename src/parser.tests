@@ -1,3 +1,5 @@
+import ./samples { mistake_in }
+
 // Returns an expression with parentheses around each operation.
 fn grouped(text: Str) -> Text {
   [:definition(definition)] = parse("let x = {text}") else panic("that's one definition")
@@ -24,12 +26,6 @@ fn written(expression: Expression) -> Text {
   }
 }
 
-// Returns the message, and the text that it points at.
-fn mistake_in(text: Str) -> Text {
-  _ = parse(text) catch e { return "{text[e.span.start..e.span.end]}: {e.message}" }
-  ""
-}
-
 expect grouped("a - b - 2 * 3 weeks") == "((a - b) - (2 * 21d))"
 expect grouped("a - (b + 1 day)") == "(a - (b + 1d))"
 expect grouped("not a = 1 or b and c") == "((not (a = 1)) or (b and c))"
@@ -47,23 +43,26 @@ test "a list has a title, and may have a condition, columns and an order" {
   expect full.order.map(key => key.is_descending) == [true, false]
 }
 
-expect mistake_in("list due") == "due: expected the list's title, in double quotes, but found `due`"
-expect mistake_in("list \"A\" show a where") == ": expected a value, but found the end of the file"
+expect mistake_in(parse, "list due")
+  == "due: expected the list's title, in double quotes, but found `due`"
 
-expect mistake_in("list \"A\" sort by a show b")
+expect mistake_in(parse, "list \"A\" show a where")
+  == ": expected a value, but found the end of the file"
+
+expect mistake_in(parse, "list \"A\" sort by a show b")
   == "show: expected `list` or `let`, but found `show`"
 
-expect mistake_in("let x = a > 1 AND b") == "AND: write `and` in lower case"
-expect mistake_in("let count = 1") == "count: expected a new name, but found `count`"
-expect mistake_in("let x = (1 let") == "let: expected `)`, but found `let`"
-expect mistake_in("let x = 1 < a < 3") == "<: comparisons can't be chained"
-expect mistake_in("let x = 15 months") == "months: a duration is in days or weeks"
-expect mistake_in("list \"A\" show 1,000 days - age") == "1,000: a number can't have commas"
-expect mistake_in("list \"A\" show 1, 2,age") == ""
-expect mistake_in("let x = a is 3") == "3: expected `missing`, but found `3`"
-expect mistake_in("let x = mean(a)") == "mean: this isn't a function"
-expect mistake_in("let x = 9223372036854775807 weeks").ends_with("this number is too large")
-expect mistake_in("let x = {each("(", "not ").repeat(5000)}").ends_with("nested too deeply")
+expect mistake_in(parse, "let x = a > 1 AND b") == "AND: write `and` in lower case"
+expect mistake_in(parse, "let count = 1") == "count: expected a new name, but found `count`"
+expect mistake_in(parse, "let x = (1 let") == "let: expected `)`, but found `let`"
+expect mistake_in(parse, "let x = 1 < a < 3") == "<: comparisons can't be chained"
+expect mistake_in(parse, "let x = 15 months") == "months: a duration is in days or weeks"
+expect mistake_in(parse, "list \"A\" show 1,000 days - age") == "1,000: a number can't have commas"
+expect mistake_in(parse, "list \"A\" show 1, 2,age") == ""
+expect mistake_in(parse, "let x = a is 3") == "3: expected `missing`, but found `3`"
+expect mistake_in(parse, "let x = mean(a)") == "mean: this isn't a function"
+expect mistake_in(parse, "let x = 9223372036854775807 weeks").ends_with("this number is too large")
+expect mistake_in(parse, "let x = {each("(", "not ").repeat(5000)}").ends_with("nested too deeply")
 
 // Whoever writes 1,000 or 1.5 or 6/1 means one value.
 test "digits with a mark between them are one value or a mistake, unless it's an operator" {

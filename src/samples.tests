@@ -1,6 +1,7 @@
-// Builds records for tests.
+// Builds records and text for tests, and describes the mistakes in a query.
 import ./cows { Breeding, Calving }
 import ./days { Day }
+import ./source { Mistake }
 import ./treatments { AfterCalving, Treatment }
 
 pub fn day(text: Str) -> Day { days.parse(text) else panic("a test has an invalid date") }
@@ -29,4 +30,10 @@ pub table Ending      | text: Str {
   next_line           | "\u{85}"
   line_separator      | "\u{2028}"
   paragraph_separator | "\u{2029}"
+}
+
+// Returns the text that a stage's mistake points at and its message, or "" if it finds none.
+pub fn mistake_in<T>(stage: fn(Str) -> T fails Mistake, text: Str) -> Text {
+  _ = stage(text) catch e { return "{text[e.span.start..e.span.end]}: {e.message}" }
+  ""
 }

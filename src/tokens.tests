@@ -1,10 +1,4 @@
-import ./samples { Ending, day }
-
-// Returns the message, and the text that it points at.
-fn mistake_in(text: Str) -> Text {
-  _ = split(text) catch e { return "{text[e.span.start..e.span.end]}: {e.message}" }
-  ""
-}
+import ./samples { Ending, day, mistake_in }
 
 test "each kind of token is read, and comments are skipped" {
   forms = split("a_1<=2027-01-06 # no\r\n- 3 \"é # x\"").map(token => token.form)
@@ -19,18 +13,18 @@ test "each kind of token is read, and comments are skipped" {
   ]
 }
 
-expect mistake_in("a 2027-1-6 b") == "2027-1-6: this isn't a date"
-expect mistake_in("a == b") == "==: write a single = to compare"
-expect mistake_in("1.5 weeks") == "1.5: numbers have to be whole"
-expect mistake_in("2027-02-29") == "2027-02-29: this isn't a date"
-expect mistake_in("a \"b\nc\"") == "\"b: this quote isn't closed"
-expect mistake_in("a “b”") == "“: this character means nothing in a query"
-expect mistake_in("9223372036854775808") == "9223372036854775808: this number is too large"
+expect mistake_in(split, "a 2027-1-6 b") == "2027-1-6: this isn't a date"
+expect mistake_in(split, "a == b") == "==: write a single = to compare"
+expect mistake_in(split, "1.5 weeks") == "1.5: numbers have to be whole"
+expect mistake_in(split, "2027-02-29") == "2027-02-29: this isn't a date"
+expect mistake_in(split, "a \"b\nc\"") == "\"b: this quote isn't closed"
+expect mistake_in(split, "a “b”") == "“: this character means nothing in a query"
+expect mistake_in(split, "9223372036854775808") == "9223372036854775808: this number is too large"
 
 test "another line break is named, even in quotes or just before a right one" {
-  expect mistake_in(each("\"a\rb\"", "a\r\r\n"))
+  expect mistake_in(split, each("\"a\rb\"", "a\r\r\n"))
     == "\r: this line break is a CR alone, but has to be LF or CR LF"
-  expect mistake_in(each("\"a\u{85}b\"", "a\u{85}\n"))
+  expect mistake_in(split, each("\"a\u{85}b\"", "a\u{85}\n"))
     == "\u{85}: this line break is U+0085, but has to be LF or CR LF"
 }
 
