@@ -327,3 +327,144 @@ test "a reader that goes away ends the tool with 141" with scenarios {
     expect process.wait_for_exit(1m) == 141
   })
 }
+
+// Cow 1 was treated just before her second calving.
+const fresh_cow = Farm {
+  cows: "1,2022-01-01,\n2,2022-02-01,\n",
+  calvings: "1,2025-12-01\n1,2026-12-30\n2,2026-09-01\n",
+  treatments: "1,pen,2026-12-27,2026-12-29,8\n",
+}
+
+test "a breeding on the day of a calving stays behind, and a hold carries over" with scenarios {
+  breedings = """
+    1,2026-12-30,Bolt,,
+    1,2026-03-20,Atlas,,
+    2,2026-11-10,Cedar,,
+    2,2026-11-10,Atlas,,
+    2,2026-10-20,Bolt,,
+    """
+  query = """
+    list "All" show breedings.sire as "now", previous.breedings.sire as "before", on_hold,
+      milk_clear_on as "clear"
+    """
+  stdout = """
+    Lists for 2027-01-06, with 2 cows in the herd
+
+    All: 2 cows
+    cow  now                 before       on_hold  clear
+    1    -                   Atlas, Bolt  yes      2027-01-07
+    2    Bolt, Cedar, Atlas  -            no       -
+
+    """
+  expect Farm { ..fresh_cow, breedings }.run(query) == CommandResult { stdout }
+}
+
+test "a treatment that carried over is one record, but is in each lactation's values"
+    with scenarios {
+  query = """
+    let drugs = treatments.drug
+    list "All" show lactations.drugs as "each", lactations.treatments.drug as "once",
+      sum(holds.withholding) as "sum"
+    """
+  stdout = """
+    Lists for 2027-01-06, with 2 cows in the herd
+
+    All: 2 cows
+    cow  each      once     sum
+    1    pen, pen  pen   8 days
+    2    -         -     0 days
+
+    """
+  expect fresh_cow.run(query) == CommandResult { stdout }
+}
+
+test "tags give the order and break ties, and a cow is listed on the day she leaves"
+    with scenarios {
+  farm = Farm {
+    cows: """
+      B10,2022-01-01,
+      10,2022-01-01,2027-01-06
+      b9,2022-01-01,
+      9,2025-01-01,
+      8,2022-01-01,2027-01-05
+      """,
+    calvings: "b9,2026-06-01\nb10,2026-12-01\n10,2026-06-01\n",
+  }
+
+  query = """
+    list "By tag"
+    list "Latest first" show calved sort by calved descending
+    """
+  stdout = """
+    Lists for 2027-01-06, with 4 cows in the herd
+
+    By tag: 4 cows
+    cow
+    9
+    10
+    b9
+    B10
+
+    Latest first: 4 cows
+    cow  calved
+    B10  2026-12-01
+    10   2026-06-01
+    b9   2026-06-01
+    9    -
+
+    """
+  expect farm.run(query) == CommandResult { stdout }
+}
+
+test "files as a spreadsheet saves them give their lists" with scenarios {
+  cows =
+    "\u{feff}Born, Cow ,lot 1234-56-78,Left\r\n2022-01-01, 1 ,north,\r\n,,,\r\n2022-02-01,2,,\r\n"
+  treatments = "After_Calving_Days,withholding_days,notes,cow,drug,last_dose,first_dose\r\n"
+    + ",4,\"sore\nfoot\",1,\"Pen, G\",2027-01-02,2027-01-01\r\n,4,,2,pen,2027-01-01,2027-01-01"
+  farm = fresh_cow.with_file(:cows, cows).with_file(:treatments, treatments)
+  stdout = "Lists for 2027-01-06, with 2 cows in the herd\n\nHeld: 1 cow\ncow  drug\n1    Pen, G\n"
+  expect farm.run(`list "Held" where on_hold show holds.drug as "drug"`) == CommandResult { stdout }
+}
+
+test "the last --list counts" with scenarios {
+  query = "list \"Held\" where on_hold\nlist \"Clear\" where not on_hold\n"
+  stdout = "Lists for 2027-01-06, with 2 cows in the herd\n\nClear: 1 cow\ncow\n2\n"
+  expect fresh_cow.run(query, "run q r --on 2027-01-06 --list Held --list clear")
+    == CommandResult { stdout }
+}
+
+test "a heading is warned of before an event that's yet to come" with scenarios {
+  treatments = """
+    cow,drug,first_dose,last_dose,withholding_days,notes
+    1,pen,2026-12-27,2026-12-29,8,
+    2,pen,2072-01-05,2072-01-05,4,
+    """
+  stdout = "Lists for 2027-01-06, with 2 cows in the herd\n\nHeld: 1 cow\ncow\n1\n"
+  stderr = "herd: warning: treatments.csv has no `after_calving_days` column, and these headings "
+    + "are ignored: \"notes\". Mend one that's misspelt, or add the column, even empty\n"
+    + "herd: warning: treatments.csv has 1 event after 2027-01-06, which the lists leave out. "
+    + "The latest is cow 2's, on 2072-01-05\n"
+  expect fresh_cow.with_file(:treatments, treatments).run(`list "Held" where on_hold`)
+    == CommandResult { stdout, stderr }
+}
+
+test "a wrong calving doesn't hide another file's wrong row" with scenarios {
+  farm = Farm {
+    ..fresh_cow,
+    calvings: "3,2026-01-01\n",
+    treatments: "{fresh_cow.treatments}2,pen,2027-01-05,2027-01-04,4\n",
+  }
+
+  stderr = """
+    r/calvings.csv:2: cow 3 isn't in cows.csv
+    r/treatments.csv:3: `last_dose` is before `first_dose`
+
+    """
+  expect farm.run(`list "All"`) == CommandResult { exit_code: 1, stderr }
+}
+
+test "a `where` after `show` belongs to the column" with scenarios {
+  result = fresh_cow.run(`list "OK" show holds where not on_hold`)
+  expect result.exit_code == 1 and result.stdout == ""
+  expect result.stderr.starts_with("q:1:16: can't show a series of treatments\n")
+}
