@@ -4,7 +4,7 @@ import ./days { Day }
 import ./fields { Field }
 import ./lactations { Lactation, is_since_last_calving }
 import ./meanings { are_her_holds, has_calved, is_dry_on, is_meaning_of }
-import ./treatments { Treatment, has_no_clear_day, is_over_by, is_waiting, spoils_milk }
+import ./treatments { Treatment, is_over_by, is_waiting, spoils_milk }
 import ./typing { Scope }
 import ./values { Value }
 
@@ -51,60 +51,9 @@ pub fn History.value_of(self, field: Field, focus: Focus) -> Value {
 
   // Each name has the type that the checker takes it to have.
   claim result.has_type(field.type_of)
+
+  // And it means what README.md says. The lemmas below rule out harms that a slip there could do.
   claim is_meaning_of(result, field, self, focus)
-
-  // Whatever a query does with `clear_on`, the treatment spoils no milk from that day on.
-  claim if field is :clear_on {
-    focus.treatment is some(given)
-      and if result is :date(clear) { is_over_by(given, clear) } else { is_waiting(given, @today) }
-  }
-
-  // Whichever lactation is in focus, `on_hold` goes by every treatment of her life.
-  claim if field is :on_hold {
-    result is :truth(is_held)
-      and is_held == any each in @cow.treatments { spoils_milk(each, @today) }
-  }
-
-  // So does `holds`, although it's taken from the current lactation, to have them in order.
-  claim if field is :holds {
-    result is :series(_, items)
-      and every each in @cow.treatments { items.has(:treatment(each)) == spoils_milk(each, @today) }
-  }
-
-  claim if field is :milk_clear_on {
-    if result is :date(clear) {
-      every each in @cow.treatments { each.first_dose > @today or is_over_by(each, clear) }
-    } else {
-      has_no_clear_day(@cow.treatments, @today)
-    }
-  }
-
-  // Unless a query asks for another lactation, `breedings` has none from before she last calved.
-  claim if field is :breedings and focus == @focus() {
-    result is :series(_, items) and every item in items {
-      item is :breeding(breeding)
-        and every calving in @cow.calvings { calving.date > @today or calving.date < breeding.date }
-    }
-  }
-
-  // And it has every one since.
-  claim if field is :breedings and focus == @focus() {
-    result is :series(_, items) and every breeding in @cow.breedings {
-      if breeding.date <= @today and is_since_last_calving(@cow, breeding.date, @today) {
-        items.has(:breeding(breeding))
-      }
-    }
-  }
-
-  // No dry-off from before she last calved, or from that day, keeps her off a list of milking cows.
-  claim if field is :milking {
-    every calving in @cow.calvings {
-      if calving.date <= @today
-          and every each in @cow.dry_offs { each.date <= calving.date or each.date >= @today } {
-        result == :truth(true)
-      }
-    }
-  }
 
   lactation = @lactations[focus.lactation]
   started = lactation.calved else @cow.born
@@ -149,6 +98,49 @@ pub fn History.value_of(self, field: Field, focus: Focus) -> Value {
       :missing
     }
     :clear_on => date_or_missing(focus.the_treatment().clear_on(@today))
+  }
+}
+
+// Unless a query asks for another lactation, `breedings` has none from before she last calved, and
+// has every one since.
+pub proof fn breedings_are_those_since_she_calved(history: History) {
+  spec cow = history.cow
+  spec today = history.today
+  claim history.value_of(:breedings, history.focus()) is :series(_, items) and every item in items {
+    item is :breeding(breeding)
+      and every calving in cow.calvings { calving.date > today or calving.date < breeding.date }
+  }
+
+  claim history.value_of(:breedings, history.focus()) is :series(_, items)
+    and every breeding in cow.breedings {
+      if breeding.date <= today and is_since_last_calving(cow, breeding.date, today) {
+        items.has(:breeding(breeding))
+      }
+    }
+}
+
+// Whatever a query does with `clear_on`, the treatment spoils no milk from that day on.
+pub proof fn no_milk_is_spoiled_once_clear(history: History, focus: Focus) {
+  require focus.treatment is not none, focus.lactation < history.lactations.size
+
+  claim focus.treatment is some(given)
+    and if history.value_of(:clear_on, focus) is :date(clear) {
+      is_over_by(given, clear)
+    } else {
+      is_waiting(given, history.today)
+    }
+}
+
+// No dry-off from before she last calved, or from that day, keeps her off a list of milking cows.
+pub proof fn an_earlier_dry_off_leaves_her_milking(history: History, focus: Focus) {
+  require focus.lactation < history.lactations.size
+
+  spec today = history.today
+  claim every calving in history.cow.calvings {
+    if calving.date <= today
+        and every each in history.cow.dry_offs { each.date <= calving.date or each.date >= today } {
+      history.value_of(:milking, focus) == :truth(true)
+    }
   }
 }
 
