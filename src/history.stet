@@ -2,7 +2,7 @@
 import ./cows { Breeding, Cow, Finding }
 import ./days { Day }
 import ./fields { Field }
-import ./lactations { Lactation, is_since_last_calving }
+import ./lactations { Lactation }
 import ./meanings { are_her_holds, has_calved, is_dry_on, is_meaning_of }
 import ./treatments { Treatment, is_over_by, is_waiting, spoils_milk }
 import ./typing { Scope }
@@ -117,6 +117,10 @@ pub proof fn breedings_are_those_since_she_calved(history: History) {
         items.has(:breeding(breeding))
       }
     }
+}
+
+spec fn is_since_last_calving(cow: Cow, day: Day, today: Day) -> Bool {
+  every calving in cow.calvings { calving.date > today or calving.date < day }
 }
 
 // Whatever a query does with `clear_on`, the treatment spoils no milk from that day on.

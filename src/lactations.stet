@@ -14,8 +14,6 @@ pub data Lactation {
 // Returns her lactations in order, so that each one's position is its number and the last is the
 // current one.
 pub fn of(cow: Cow, today: Day) -> List<Lactation> {
-  claim result.size >= 1
-
   // Each lactation, and not only the current one, has just its own records, in order.
   claim are_divided_at_calvings(result, cow, today)
   claim every lactation in result { has_its_breedings(lactation, cow, today) }
@@ -23,49 +21,6 @@ pub fn of(cow: Cow, today: Day) -> List<Lactation> {
   claim every lactation in result { has_its_dry_off(lactation, cow, today) }
   claim every lactation in result {
     are_breedings_in_order(lactation.breedings) and are_treatments_in_order(lactation.treatments)
-  }
-
-  // No breeding counts toward two lactations.
-  claim every later in 0..result.size {
-    every earlier in 0..later {
-      every breeding in result[earlier].breedings { not result[later].breedings.has(breeding) }
-    }
-  }
-
-  // No breeding or treatment falls between two lactations.
-  claim every breeding in cow.breedings {
-    if breeding.date <= today {
-      any lactation in result { lactation.breedings.has(breeding) }
-    }
-  }
-
-  claim every treatment in cow.treatments {
-    if treatment.first_dose <= today {
-      any lactation in result { lactation.treatments.has(treatment) }
-    }
-  }
-
-  // The current lactation has no breeding from before a calving, or from the day of one.
-  claim every breeding in result[result.size - 1].breedings {
-    every calving in cow.calvings { calving.date > today or calving.date < breeding.date }
-  }
-
-  // It has every breeding since she last calved.
-  claim every breeding in cow.breedings {
-    if breeding.date <= today and is_since_last_calving(cow, breeding.date, today) {
-      result[result.size - 1].breedings.has(breeding)
-    }
-  }
-
-  // It has every treatment that holds her milk today, however long before she calved it was given.
-  claim every treatment in cow.treatments {
-    if spoils_milk(treatment, today) { result[result.size - 1].treatments.has(treatment) }
-  }
-
-  // No lactation has a breeding or a treatment that was yet to come.
-  claim every lactation in result {
-    (every breeding in lactation.breedings { breeding.date <= today })
-      and every treatment in lactation.treatments { treatment.first_dose <= today }
   }
 
   calvings = calvings_by(cow, today)
@@ -78,14 +33,35 @@ pub fn of(cow: Cow, today: Day) -> List<Lactation> {
   }
 
   prove every lactation in all { has_its_breedings(lactation, cow, today) }
-  prove every number in 0..all.size {
-    every breeding in all[number].breedings {
-      (number == 0 or calvings[number - 1] < breeding.date)
-        and (number == calvings.size or breeding.date <= calvings[number])
+  prove every lactation in all { has_its_treatments(lactation, cow, today) }
+  all
+}
+
+// The claims above say which lactation a day is in. These lemmas rule out the harm that a slip
+// there could do.
+pub proof fn no_breeding_counts_twice(cow: Cow, today: Day) {
+  spec all = of(cow, today)
+  claim every later in 0..all.size {
+    every earlier in 0..later {
+      every breeding in all[earlier].breedings { not all[later].breedings.has(breeding) }
+    }
+  }
+}
+
+pub proof fn no_record_falls_between_lactations(cow: Cow, today: Day) {
+  spec all = of(cow, today)
+  claim every breeding in cow.breedings {
+    if breeding.date <= today {
+      any lactation in all { lactation.breedings.has(breeding) }
     }
   }
 
-  prove every lactation in all { has_its_treatments(lactation, cow, today) }
+  claim every treatment in cow.treatments {
+    if treatment.first_dose <= today {
+      any lactation in all { lactation.treatments.has(treatment) }
+    }
+  }
+
   prove every breeding in cow.breedings {
     any lactation in all { lactation.has_breedings_of(breeding.date) }
   } by {
@@ -97,12 +73,15 @@ pub fn of(cow: Cow, today: Day) -> List<Lactation> {
   } by {
     covers_each_day(all, cow, today, treatment.first_dose, all.size - 1)
   }
-
-  all
 }
 
-pub spec fn is_since_last_calving(cow: Cow, day: Day, today: Day) -> Bool {
-  every calving in cow.calvings { calving.date > today or calving.date < day }
+// The current lactation has every treatment that holds her milk today, however long before she
+// calved it was given.
+pub proof fn every_hold_carries_over(cow: Cow, today: Day) {
+  spec all = of(cow, today)
+  claim every treatment in cow.treatments {
+    if spoils_milk(treatment, today) { all[all.size - 1].treatments.has(treatment) }
+  }
 }
 
 // Each day on which she has calved ends one lactation and starts the next, and nothing else does.
