@@ -5,7 +5,7 @@ import ./types { Arithmetic, Comparison, Function }
 
 const heifer = Cow { tag: "1", born: 600 }
 
-// She's in her second lactation, and her dry-off treatment still holds her milk.
+// She's in her second lactation, and her dry cow tube still holds her milk.
 fn milker() -> Cow {
   Cow {
     tag: "2",

@@ -168,8 +168,9 @@ pub proof fn a_loss_changes_no_other_breeding(a: History, b: History, field: Fie
   claim a.value_of(field, focus) == b.value_of(field, focus)
 }
 
-// Nothing in her breedings changes her holds, which lactation she's in, or whether she's dry.
-pub proof fn a_loss_changes_no_hold(a: History, b: History) {
+// Nothing in her breedings changes her holds, which lactation she's in, or whether she's milking or
+// dry. So a loss can't either.
+pub proof fn breedings_change_no_hold_lactation_or_dry_period(a: History, b: History) {
   require a.today == b.today, b.cow == Cow { ..a.cow, breedings: b.cow.breedings }
 
   claim every field: Field {

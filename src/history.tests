@@ -40,15 +40,11 @@ test "a lactation's fields come from the one in focus" {
 }
 
 test "a hold outlasts a calving, and a breeding doesn't" {
-  dry_off = treated(1060, 1060, 49)
-  history = History.new(Cow { ..cow, breedings: [bred(820)], treatments: [dry_off] }, 1109)
+  tube = treated(1060, 1060, 49)
+  history = History.new(Cow { ..cow, breedings: [bred(820)], treatments: [tube] }, 1109)
   asked: List<Field> = [:on_hold, :holds, :milk_clear_on, :breedings]
-  expect asked.map(field => history.value_of(field, history.focus())) == [
-    :truth(true),
-    :series(:treatment, [:treatment(dry_off)]),
-    :date(1110),
-    :series(:breeding, []),
-  ]
+  expect asked.map(field => history.value_of(field, history.focus()))
+    == [:truth(true), :series(:treatment, [:treatment(tube)]), :date(1110), :series(:breeding, [])]
 }
 
 test "a finding shows from the day of the check" {

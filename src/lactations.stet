@@ -63,7 +63,7 @@ pub proof fn no_record_falls_between_lactations(cow: Cow, today: Day) {
   }
 
   prove every breeding in cow.breedings {
-    any lactation in all { lactation.has_breedings_of(breeding.date) }
+    any lactation in all { lactation.has_breedings_and_dry_offs_of(breeding.date) }
   } by {
     covers_each_day(all, cow, today, breeding.date, all.size - 1)
   }
@@ -107,7 +107,7 @@ pub spec fn are_divided_at_calvings(all: [Lactation], cow: Cow, today: Day) -> B
 pub spec fn has_its_breedings(lactation: Lactation, cow: Cow, today: Day) -> Bool {
   every breeding: Breeding {
     lactation.breedings.count_of(breeding)
-      == if breeding.date <= today and lactation.has_breedings_of(breeding.date) {
+      == if breeding.date <= today and lactation.has_breedings_and_dry_offs_of(breeding.date) {
         cow.breedings.count_of(breeding)
       } else {
         0
@@ -128,17 +128,16 @@ pub spec fn has_its_treatments(lactation: Lactation, cow: Cow, today: Day) -> Bo
   }
 }
 
-// It has the first dry-off of its days so far, if there's one. A dry-off belongs to a lactation as
-// a breeding does.
+// It has the first dry-off of its days so far, if there's one.
 pub spec fn has_its_dry_off(lactation: Lactation, cow: Cow, today: Day) -> Bool {
   (every each in cow.dry_offs {
-    if each.date <= today and lactation.has_breedings_of(each.date) {
+    if each.date <= today and lactation.has_breedings_and_dry_offs_of(each.date) {
       lactation.dried_off is some(day) and day <= each.date
     }
   })
     and (lactation.dried_off is not some(day)
       or (day <= today
-        and lactation.has_breedings_of(day)
+        and lactation.has_breedings_and_dry_offs_of(day)
         and any each in cow.dry_offs { each.date == day }))
 }
 
@@ -148,8 +147,8 @@ spec fn Lactation.is_spoiled_by(self, treatment: Treatment, today: Day) -> Bool 
   }
 }
 
-// A breeding on the day of a calving is the old lactation's.
-spec fn Lactation.has_breedings_of(self, day: Int) -> Bool {
+// A breeding or a dry-off on the day of a calving is the old lactation's.
+spec fn Lactation.has_breedings_and_dry_offs_of(self, day: Int) -> Bool {
   (@calved is not some(start) or start < day) and (@ended is not some(end) or day <= end)
 }
 
@@ -163,7 +162,7 @@ proof fn covers_each_day(all: [Lactation], cow: Cow, today: Day, day: Day, numbe
   require are_divided_at_calvings(all, cow, today), 0 <= number < all.size
   decreases number
   claim if all[number].ended is not some(end) or day <= end {
-    any lactation in all { lactation.has_breedings_of(day) }
+    any lactation in all { lactation.has_breedings_and_dry_offs_of(day) }
   }
 
   claim if all[number].ended is not some(end) or day < end {

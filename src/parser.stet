@@ -28,7 +28,17 @@ pub fn parse(text: Str) -> List<Statement> {
   statements
 }
 
-type Parser { text: Str, tokens: List<Token>, at: Size = 0, last_list_lacks_where: Bool = false }
+type Parser {
+  text: Str,
+  tokens: List<Token>,
+  at: Size = 0,
+
+  // Each list sets this, and it lasts through every `let` until the next list or the end of the
+  // file. Layout means nothing, so a `where` that was meant for that list would be read as part of
+  // a `let` above it, and the list would have every cow. `definition` refuses one while this is
+  // true.
+  last_list_lacks_where: Bool = false,
+}
 
 fn Parser.statement(edit self) -> Statement {
   if @eat("let") { return :definition(@definition()) }
@@ -46,7 +56,7 @@ fn Parser.definition(edit self) -> Definition {
   @need("=")
   if not @last_list_lacks_where { return Definition { name, name_span, value: @expression() } }
 
-  // A `where` here may be meant for that list, which would otherwise have every cow.
+  // This stops short of a `where` that's outside parentheses.
   value = @either()
   if @eat("where") {
     fail Mistake {

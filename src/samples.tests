@@ -1,17 +1,17 @@
 // Builds records and text for tests, and describes the mistakes in a query.
 import ./cows { Breeding, Calving }
-import ./days { Day }
+import ./days { Day, DayCount }
 import ./source { Mistake }
 import ./treatments { AfterCalving, Treatment }
 
 pub fn day(text: Str) -> Day { days.parse(text) else panic("a test has an invalid date") }
 
-pub fn treated(first_dose: Day, last_dose: Day, withholding: Size) -> Treatment {
+pub fn treated(first_dose: Day, last_dose: Day, withholding: DayCount) -> Treatment {
   Treatment { line: 2, drug: "penicillin", first_dose, last_dose, withholding }
 }
 
 // One dose, which also holds her milk for some days after this calving.
-pub fn tubed(dose: Day, withholding: Size, days: Size, calving: Day?) -> Treatment {
+pub fn tubed(dose: Day, withholding: DayCount, days: DayCount, calving: Day?) -> Treatment {
   Treatment { ..treated(dose, dose, withholding), after_calving: AfterCalving { days, calving } }
 }
 

@@ -7,7 +7,7 @@ pub data Treatment {
   drug: Text,
   first_dose: Day,
   last_dose: Day,
-  withholding: Size,  // The number of days after the last dose on which milk can't be sold.
+  withholding: DayCount,  // The number of days after the last dose on which milk can't be sold.
   after_calving: AfterCalving? = none,
 } where first_dose <= last_dose, withholding < last_day - last_dose
 
