@@ -1,21 +1,29 @@
 # herd
 
-Turns a dairy herd's calving, breeding, treatment and dry-off records into lists of the cows that
-need attention. You write the lists in a small query language, which is checked before it runs.
+`herd` is a terminal command for a dairy herd's manager. It reads the herd's calving, breeding,
+treatment and dry-off records, and prints lists of the cows that need attention, such as those that
+are due for a pregnancy check or whose milk has to be dumped. You write the lists in a small query
+language, and a query that mixes up dates, durations and counts is rejected before it runs.
 
-Build it with `stet build`, which writes tmp/main, and copy that to somewhere on your PATH as `herd`.
+The rules for lactations and held milk are proved, and so is that check of a query. Reading your files
+and putting the lists together are only tested. [The last section](#whats-proved-and-whats-tested) says
+just which is which.
 
-    herd check example/morning.herd
-    herd run example/morning.herd example/records --on 2027-01-06 --list "Dump milk"
+## Printing the morning lists
+The folder example/ has a query file and a small herd's records. From the top of this checkout, build
+the program and print one of the lists:
 
-The second command runs this query:
+    stet build
+    tmp/main run example/morning.herd example/records --on 2027-01-06 --list "Dump milk"
+
+The second command runs this query from example/morning.herd:
 
     list "Dump milk"
       where on_hold and milking
       show holds.drug as "drugs", milk_clear_on as "sell again on"
       sort by milk_clear_on
 
-and prints:
+It prints this list:
 
     Lists for 2027-01-06, with 8 cows in the herd
 
@@ -24,13 +32,32 @@ and prints:
     104  mastitis tube  2027-01-10
     101  dry cow tube   2027-01-14
 
-Without `--on` it uses today's local date, and without `--list` it prints every list. It exits with 1
-for a mistake in a query or a record, 2 for a wrong option or a file that it can't read, and 3 if its
-output was lost. It never changes a file.
+Without `--list` it prints every list in the file, and without `--on` it uses today's local date. To
+look for mistakes in a query file without reading any records, run:
+
+    tmp/main check example/morning.herd
+
+For your own herd, copy tmp/main to somewhere on your PATH as `herd`, and copy example/ to start from.
+Put your own rows in its records, and run `herd run morning.herd records` in that folder each morning.
+
+The command exits with 1 for a mistake in a query or a record, 2 for a wrong option or a file that it
+can't read, and 3 if its output was lost. It never changes a file.
 
 ## Records
-The folder has five CSV files in UTF-8, each with a header row. Rows and columns may be in any order,
-and other columns are ignored. Lines end with LF or CR LF. Dates are written as 2027-01-06.
+A **lactation** is the stretch from one calving to the next. Lactation 0 starts at a cow's birth, and
+each calving starts the next one. A breeding from an earlier lactation never counts toward this one.
+
+A **hold** is the time in which a treatment keeps her milk from being sold. It runs from the first dose
+through the treatment's withholding period, which is the number of days after the last dose that you
+enter. With a last dose on January 1 and 4 days, her milk can be sold on January 6. Calving doesn't end
+a hold.
+
+A **dry-off** is the day of her last milking in a lactation. She's dry from the next day until she
+calves again.
+
+### The files
+The records are a folder of five CSV files in UTF-8, each with a header row. Rows and columns may be in
+any order, and other columns are ignored. Lines end with LF or CR LF. Dates are written as 2027-01-06.
 
 | File | Columns | May be blank |
 |-|-|-|
@@ -40,9 +67,43 @@ and other columns are ignored. Lines end with LF or CR LF. Dates are written as 
 | treatments.csv | `cow`, `drug`, `first_dose`, `last_dose`, `withholding_days`, `after_calving_days` | `after_calving_days` |
 | dryoffs.csv | `cow`, `date` (the day of her last milking) | |
 
+A wrong row or header is reported at the line where it begins, and then no lists are printed. Events
+after the day of the lists are left out, with a warning in case a date is mistyped.
+
+### Treatments
+- **Enter the planned last dose** for a course of treatment that's under way.
+- **Some labels have days after calving.** For one of "49 days after treatment, and 4 days after
+  calving", enter 49 in `withholding_days` and 4 in `after_calving_days`. With a number there, even 0,
+  the treatment waits for her first calving on or after the day of its first dose, and she stays on hold
+  until that has happened. Milk is held through the later of `withholding_days` after the last dose and
+  `after_calving_days` after that calving. A dry-off never changes a hold.
+- **Only a calving ends a treatment's wait, and a `lost` date doesn't.** If a cow comes into milk after
+  losing her calf, enter that day as a calving too. The breeding is then last lactation's, so look for
+  losses in `lactations.breedings`, as the example does.
+- **A treatment is in each lactation whose milk it holds,** and the day of a calving is the new one's.
+  For just those that began in this one, write `treatments where first_dose >= started`.
+
+### Breedings
+- **Put a pregnancy check on the row of her latest breeding.** A breeding has one check, so a recheck
+  replaces it, which changes the lists of earlier days.
+- **When a cow loses her calf,** leave `result` as `pregnant`, and put the date in `lost`. From that day
+  on, the breeding is `found_open` and isn't `found_pregnant`. The lists of earlier days don't change.
+  The row is refused if `result` isn't `pregnant`, or if `lost` is before `checked` or after she left. A
+  loss isn't a calving: it starts no lactation, and a dry cow stays dry.
+
+### Calvings and dry-offs
+- **A breeding or a dry-off on the day of a calving** belongs to the lactation that ends.
+- **Twins go under one date,** even if they're born either side of midnight. A cow's calving rows of
+  one day count as one calving. Two that are 1 to 30 days apart are refused, whatever the day of the
+  lists, and the later is reported. At 31 days or more, they're two calvings.
+- **A lactation has at most one dry-off,** and lactation 0 has none. Any other is refused, whatever the
+  day of the lists. Of several, the first by date and then by line is the one that isn't reported.
+  These two checks are skipped while calvings.csv has a wrong row.
+
+### What may be left out
 A folder may lack dryoffs.csv, unless any list or definition in the query file uses `dried_off`, `dry`
 or `milking`, even with `--list`. If it's there but can't be read, that's always reported. With
-dryoffs.csv, treatments.csv has to have `after_calving_days`. Without, that column is optional and
+dryoffs.csv, treatments.csv has to have `after_calving_days`. Without it, that column is optional and
 counts if it's there. breedings.csv may always leave out `lost`.
 
 If a file lacks its optional column, and has other headings that are ignored, one of those may be that
@@ -50,51 +111,21 @@ column, misspelt. So whenever lists are printed, the file gets a warning on stan
 each ignored heading that isn't blank. The lists and the exit code are as they'd be without it. Adding
 the column, even empty, ends the warning.
 
-Put a pregnancy check on the row of her latest breeding. A breeding has one check, so a recheck replaces
-it, which changes the lists of earlier days. For a course of treatment that's under way, enter the
-planned last dose.
+### Rare slips
+If quotes make a row or a header run over several lines, and one of them is wrong on a later line, the
+message gives that line too.
 
-A wrong row or header is reported at the line where it begins, and then no lists are printed. If quotes
-make it run over several lines, and one is wrong on a later line, the message gives that line too.
-
-Events after the day of the lists are left out, with a warning in case a date is mistyped. A file needn't
-end with a line break, so one that's cut short goes unnoticed if what's left is valid, as when a last
-`49` days becomes `4`.
+A file needn't end with a line break, so one that's cut short goes unnoticed if what's left is valid, as
+when a last `49` days becomes `4`.
 
 A row that's added to a header with no line break becomes part of the header. Every row has a date, so a
-header is refused if any heading has a date anywhere in it, written as YYYY-MM-DD. A joined row with no
-date in that form goes unnoticed, as when its only date is `1/5/2027` or the impossible `2027-02-30`.
-
-- **Lactations.** Lactation 0 starts at birth, and each calving starts the next. A breeding or a dry-off
-  on the day of a calving belongs to the one that ends.
-- **A lactation has at most one dry-off,** and lactation 0 has none. Any other is refused, whatever the
-  day of the lists. Of several, the first by date and then by line is the one that isn't reported.
-  These two checks are skipped while calvings.csv has a wrong row.
-- **Twins go under one date,** even if they're born either side of midnight. A cow's calving rows of
-  one day count as one calving. Two that are 1 to 30 days apart are refused, whatever the day of the
-  lists, and the later is reported. At 31 days or more, they're two calvings.
-- **Losses.** When a cow loses her calf, leave `result` as `pregnant`, and put the date in `lost`. From
-  that day on, the breeding is `found_open` and isn't `found_pregnant`. The lists of earlier days don't
-  change. The row is refused if `result` isn't `pregnant`, or if `lost` is before `checked` or after she
-  left. A loss isn't a calving: it starts no lactation, and a dry cow stays dry.
-- **Holds.** Milk is held from the first dose through `withholding_days` days after the last. With a
-  last dose on January 1 and 4 days, it can be sold on January 6. Calving doesn't end a hold.
-- **Days after calving.** For a label of "49 days after treatment, and 4 days after calving", enter 49
-  and 4. With a number in `after_calving_days`, even 0, the treatment waits for her first calving on or
-  after the day of its first dose, and she stays on hold until that has happened. Milk is held through
-  the later of `withholding_days` after the last dose and `after_calving_days` after that calving. A
-  dry-off never changes a hold.
-- **Only a calving ends a treatment's wait, and a `lost` date doesn't.** If a cow comes into milk after
-  losing her calf, enter that day as a calving too. The breeding is then last lactation's, so look for
-  losses in `lactations.breedings`, as the example does.
-- **A treatment is in each lactation whose milk it holds,** and the day of a calving is the new one's.
-  For just those that began in this one, write `treatments where first_dose >= started`.
+header is refused if any heading has a date anywhere in it, written as YYYY-MM-DD. An impossible date
+isn't a date, so the heading `lot 1234-56-78` is accepted. A joined row with no date in that form goes
+unnoticed, as when its only date is `1/5/2027` or the impossible `2027-02-30`.
 
 ## Queries
-A file has lists and definitions. They may be spread over lines as you like, and `#` starts a comment
-that runs to the end of its line. Lines end with LF or CR LF. Any other line break (a CR alone, U+0085,
-U+2028 or U+2029) is a mistake, even in a comment or in quotes. A vertical tab or a form feed isn't a
-line break, here or in the records.
+A query file has lists and definitions. They may be spread over lines as you like, and `#` starts a
+comment that runs to the end of its line.
 
     let pregnant = last(breedings).found_pregnant
 
@@ -103,12 +134,10 @@ line break, here or in the records.
       show today - calved as "in milk", breedings.sire, previous.pregnant
       sort by count(breedings) descending, calved
 
-`where`, `show` and `sort by` are each optional. The tag is always shown, and breaks ties in the order.
+`where`, `show` and `sort by` are each optional, and go in that order. The tag is always shown, and
+breaks ties in the sorting.
 
-From a list that has no `where` of its own, up to the next list or the end of the file, it's a mistake
-for a `let` to have a `where` outside parentheses, since that could be meant for the list. Move the `let`
-above the list, or put its value in parentheses, as in `let tubes = (treatments where drug = "tube")`.
-
+### Types
 | Type | Written as | Arithmetic |
 |-|-|-|
 | date | `2027-01-06` | date ± duration is a date, and date − date is a duration |
@@ -170,12 +199,22 @@ missing value is missing, and **every comparison with one is false**, even `!=`.
 tests are false and its series are empty. Ask with `calved is missing`, or put in another value with
 `calved else born`. A missing value is shown as `-`, and sorted last.
 
+### Slips in a query
+A `where` that's written after `show` belongs to the last column, and doesn't pick the list's cows.
+
+From a list that has no `where` of its own, up to the next list or the end of the file, it's a mistake
+for a `let` to have a `where` outside parentheses, since that could be meant for the list. Move the `let`
+above the list, or put its value in parentheses, as in `let tubes = (treatments where drug = "tube")`.
+
+Lines end with LF or CR LF. Any other line break (a CR alone, U+0085, U+2028 or U+2029) is a mistake,
+even in a comment or in quotes. A vertical tab or a form feed isn't a line break, here or in the records.
+
 ## What's proved, and what's tested
 The proofs cover what's worked out about each cow, and the types in a query. **Reading your files, and
 making a list from those parts, are only tested.** So each rule below is about the records and the
 queries as the program has read them.
 
-Proved, for any records and any day:
+These rules are proved for any records and any day:
 - **Calvings.** No list is made if a cow has two calvings 1 to 30 days apart. Every run checks this, and
   the check objects to no other cow.
 - **Dry-offs.** No list is made if a cow has a dry-off in lactation 0, or two in one lactation. Every run
@@ -204,7 +243,7 @@ Proved, for any records and any day:
   first. How often each value appears is only tested, as is the order of values that aren't records.
   `sum(treatments.withholding)` and `last(breedings.date)` rely on those.
 
-Proved, for any query file:
+These are proved for any query file:
 - **A misuse is rejected.** A file is accepted only if all of it keeps the type rules (src/typing.stet).
   They allow just the arithmetic that makes sense for dates, durations and counts, and never a
   comparison of two different types. An expression that keeps them passes the check of types, unless
@@ -216,7 +255,7 @@ Proved, for any query file:
 
 The proofs assume that Stet's libraries do what they claim, as for sorting.
 
-Only tested:
+These jobs are only tested:
 - Reading the records: that no row is dropped in silence, that each cow gets the dates and numbers that
   you entered, which rows and headers are reported, at what line and in what words, and the warnings. So
   is when dryoffs.csv and `after_calving_days` are needed.
@@ -231,5 +270,7 @@ The tests compare the whole command with a day-by-day model, on generated calvin
 pregnancy checks, losses, treatments and dry-offs, with a cow that comes and goes. They also run every
 operator on every type of value, and a herd of 50,000 cows.
 
-Checked as it runs: a number or a date that goes out of range stops the run, and names the cow. The
-depth of an expression, or of a chain of definitions, is limited too.
+Two things are checked as the program runs. A number or a date that goes out of range stops the run, and
+the message names the cow. The depth of an expression, or of a chain of definitions, is limited too.
+
+To check the proofs and run the tests, run `stet prove --thorough` and `stet test --thorough --scripts`.
