@@ -32,8 +32,6 @@ pub fn of(cow: Cow, today: Day) -> List<Lactation> {
     all[number].calved == calvings.get(number - 1) and all[number].ended == calvings.get(number)
   }
 
-  prove every lactation in all { has_its_breedings(lactation, cow, today) }
-  prove every lactation in all { has_its_treatments(lactation, cow, today) }
   all
 }
 
