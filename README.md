@@ -103,8 +103,8 @@ after the day of the lists are left out, with a warning in case a date is mistyp
 ### What may be left out
 A folder may lack dryoffs.csv, unless any list or definition in the query file uses `dried_off`, `dry`
 or `milking`, even with `--list`. If it's there but can't be read, that's always reported. With
-dryoffs.csv, treatments.csv has to have `after_calving_days`. Without it, that column is optional and
-counts if it's there. breedings.csv may always leave out `lost`.
+dryoffs.csv, treatments.csv has to have `after_calving_days`. In a folder without dryoffs.csv, that
+column is optional and counts if it's there. breedings.csv may always leave out `lost`.
 
 If a file lacks its optional column, and has other headings that are ignored, one of those may be that
 column, misspelt. So whenever lists are printed, the file gets a warning on standard error, which names
